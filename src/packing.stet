@@ -1,0 +1,46 @@
+// Rounds temperatures upward into 16-bit floats, and writes those as bytes.
+import half { F16 }
+import ./temperature { Temperature, max_ticks, ticks_per_degree }
+
+const sign_bit: u16 = 0x8000
+const largest_size: u16 = 0x7bff  // The bits above this are an infinity or a NaN.
+
+// A finite 16-bit float.
+pub type Packed = F16 where (it.bits() & ~sign_bit) <= largest_size
+
+// Returns the lowest 16-bit float that isn't below the temperature.
+pub fn round_up(temperature: Temperature) -> Packed {
+  // It never decodes to less than the temperature, and the float one step down does.
+  claim decode(result) >= temperature
+  claim if step_down(result) is some(lower) { decode(lower) < temperature }
+
+  // The nearest float is the answer or is one step short of it. The loops don't rely on that, so
+  // neither do the claims.
+  var packed: Packed = F16.from_f64(F64(temperature) / F64(ticks_per_degree))
+  while decode(packed) < temperature {
+    packed = step_up(packed) else panic("no temperature is above the largest float")
+  }
+
+  while step_down(packed) is some(lower) and decode(lower) >= temperature { packed = lower }
+  packed
+}
+
+// Returns the float's exact value.
+pub fn decode(packed: Packed) -> Temperature {
+  (F64(packed.to_f32()) * F64(ticks_per_degree)).to_int(-max_ticks, max_ticks)
+    else panic("a finite 16-bit float is a temperature")
+}
+
+// Returns the next float above this one, or none for the largest.
+fn step_up(packed: Packed) -> Packed? {
+  bits = packed.bits()
+  if bits == sign_bit { return F16.from_bits(1) }
+  Packed.of(F16.from_bits(if bits < sign_bit { bits + 1 } else { bits - 1 }))
+}
+
+// Returns the next float below this one, or none for the lowest.
+pub fn step_down(packed: Packed) -> Packed? {
+  bits = packed.bits()
+  if bits == 0 { return F16.from_bits(sign_bit + 1) }
+  Packed.of(F16.from_bits(if bits < sign_bit { bits - 1 } else { bits + 1 }))
+}
