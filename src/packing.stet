@@ -1,5 +1,5 @@
 // Rounds temperatures upward into 16-bit floats, and writes those as bytes.
-import half { F16 }
+import half { F16, F16Pair }
 import ./temperature { Temperature, max_ticks, ticks_per_degree }
 
 const sign_bit: u16 = 0x8000
@@ -43,4 +43,40 @@ pub fn step_down(packed: Packed) -> Packed? {
   bits = packed.bits()
   if bits == 0 { return F16.from_bits(sign_bit + 1) }
   Packed.of(F16.from_bits(if bits < sign_bit { bits - 1 } else { bits + 1 }))
+}
+
+// Appends two bytes for each reading, low byte first. This is the plain version of `put_in_pairs`.
+pub fn put_one_by_one(edit out: List<u8>, readings: [Packed]) {
+  for reading in readings { out.put_le16(reading.bits()) }
+}
+
+// Writes two readings with each 32-bit store.
+pub fn put_in_pairs(edit out: List<u8>, readings: [Packed]) {
+  claim same as put_one_by_one
+  claim out.size == old out.size + 2 * readings.size
+
+  var at: Size = 0
+  while at + 1 < readings.size {
+    invariant out == put_one_by_one.after(at).out
+    invariant out.size == old out.size + 2 * at
+
+    out.put_le32(F16Pair.of(readings[at], readings[at + 1]).bits())
+    at += 2
+  }
+
+  if at < readings.size { out.put_le16(readings[at].bits()) }
+}
+
+// Reads what `put_in_pairs` wrote. Returns none if the bytes hold an infinity or a NaN.
+pub fn read_all(bytes: [u8]) -> List<Packed>? {
+  require bytes.size % 2 == 0
+  claim if result is some(readings) { 2 * readings.size == bytes.size }
+
+  var readings = List<Packed>()
+  readings.reserve(bytes.size / 2)
+  for i in 0..bytes.size / 2 {
+    readings.push(try Packed.of(F16.from_bits(bytes.load_le16(2 * i))))
+  }
+
+  readings
 }

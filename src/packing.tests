@@ -57,3 +57,24 @@ test "both ends and the middle of every step round up to its top" {
     }
   }
 }
+
+fn bytes_of(readings: [Packed]) -> List<u8> {
+  var bytes = List<u8>()
+  put_in_pairs(edit bytes, readings)
+  bytes
+}
+
+test "a pair and an odd reading, worked by hand" {
+  readings = [round_up(1 << 24), round_up(-2 << 24), round_up(1)]
+  expect bytes_of(readings) == [0x00, 0x3c, 0x00, 0xc0, 0x01, 0x00]
+  expect bytes_of([]) == []
+}
+
+test "every float reads back from its bytes" {
+  floats = all_floats()
+  expect read_all(bytes_of(floats)) == floats
+}
+
+test "an infinity or a NaN isn't a reading" {
+  expect read_all([0x00, 0x3c, each(u8(0), 1), each(u8(0x7c), 0xfc, 0x7e)]) is none
+}
