@@ -1,0 +1,121 @@
+// The readings of one tray segment, in the order of their times.
+import ./packing { Packed }
+import ./temperature { Temperature }
+import ./timestamp { Seconds }
+
+// The first reading's gap is counted from here, so that it's positive like any other.
+const origin = timestamp.earliest - 1
+
+// No gap is longer than this, and no segment has more readings.
+pub type Span = Int where 1 <= it <= timestamp.latest - origin
+
+pub data Reading { time: Seconds, packed: Packed, limit: Temperature }
+
+// `count` readings under one limit, each taken `gap` seconds after the reading before it. A logger
+// that keeps its pace needs only one run for all of its readings after the first.
+pub data Run { gap: Span, count: Span, limit: Temperature }
+
+pub type Segment {
+  pub readonly runs: List<Run> = [],
+  pub readonly packed: List<Packed> = [],
+  last_time: Int = origin,
+} where origin <= last_time <= timestamp.latest
+  claim @packed.size == times_of(@runs).size
+  claim @last_time == end_of(@runs)
+
+// A reading came at `time`, when its segment already had one at `last_time`.
+pub data OutOfOrder { time: Seconds, last_time: Seconds }
+
+pub fn Segment.new() -> Segment { Segment {} }
+
+pub fn Segment.add(edit self, reading: Reading) {
+  // A reading is refused just when it isn't later than all the others, and then nothing changes.
+  claim succeeds == every time in times_of(old @runs) { time < reading.time }
+  claim if fails { identical(self, old self) }
+
+  // Otherwise it goes at the end, and the others stay as they were.
+  claim if succeeds {
+    times_of(@runs) == times_of(old @runs) + [reading.time]
+      and limits_of(@runs) == limits_of(old @runs) + [reading.limit]
+      and @packed == old @packed + [reading.packed]
+  }
+
+  if reading.time <= @last_time {
+    fail OutOfOrder { time: reading.time, last_time: @last_time }
+  }
+
+  gap = reading.time - @last_time
+  if @runs.last() is some(run) and run.gap == gap and run.limit == reading.limit {
+    @runs[@runs.size - 1].count += 1
+  } else {
+    @runs.push(Run { gap, count: 1, limit: reading.limit })
+  }
+
+  @packed.push(reading.packed)
+  @last_time = reading.time
+}
+
+pub fn Segment.readings(self) -> List<Reading> {
+  claim result.size == @packed.size
+  claim every i, reading in result {
+    reading.time == times_of(@runs)[i]
+      and reading.limit == limits_of(@runs)[i]
+      and reading.packed == @packed[i]
+  }
+
+  // Timestamps strictly increase.
+  claim every i in 1..result.size { result[i - 1].time < result[i].time }
+
+  var readings = List<Reading>(), time = origin
+  readings.reserve(@packed.size)
+  for at, run in @runs {
+    spec done = @runs[..at]
+
+    invariant time == end_of(done) and readings.size == times_of(done).size
+    invariant every i, reading in readings {
+      reading.time == times_of(done)[i] and reading.limit == limits_of(done)[i]
+    }
+
+    invariant every i, reading in readings { reading.packed == @packed[i] and reading.time <= time }
+    invariant every i in 1..readings.size { readings[i - 1].time < readings[i].time }
+
+    spec with_run = @runs[..at + 1]
+    prove with_run[..at] == done
+    for taken in 0..run.count {
+      invariant time == end_of(done) + taken * run.gap
+        and readings.size == times_of(done).size + taken
+      invariant every i, reading in readings {
+        reading.time == times_of(with_run)[i] and reading.limit == limits_of(with_run)[i]
+      }
+
+      invariant every i, reading in readings {
+        reading.packed == @packed[i] and reading.time <= time
+      }
+
+      invariant every i in 1..readings.size { readings[i - 1].time < readings[i].time }
+
+      time += run.gap
+      readings.push(Reading { time, packed: @packed[readings.size], limit: run.limit })
+    }
+  }
+
+  readings
+}
+
+// The time of each reading that the runs stand for.
+pub spec fn times_of(runs: [Run]) -> [Int] {
+  last = runs.last() else return []
+  before = runs[..runs.size - 1]
+  times_of(before) + range_list(0, last.count).map(i => end_of(before) + (i + 1) * last.gap)
+}
+
+// The limit of each reading that the runs stand for.
+pub spec fn limits_of(runs: [Run]) -> [Int] {
+  claim result.size == times_of(runs).size
+
+  last = runs.last() else return []
+  limits_of(runs[..runs.size - 1]) + range_list(0, last.count).map(_ => Int(last.limit))
+}
+
+// The time of the last reading that the runs stand for.
+spec fn end_of(runs: [Run]) -> Int { origin + runs.sum(run => run.gap * run.count) }

@@ -1,0 +1,50 @@
+fn reading_at(time: Seconds, limit: Temperature = 0) -> Reading {
+  Reading { time, packed: packing.round_up(time % 1000), limit }
+}
+
+test "evenly spaced readings share a run until the limit changes" {
+  var segment = Segment.new()
+  for minute in 0..5 {
+    segment.add(reading_at(60 * minute, limit: if minute < 4 { 7 } else { 8 }))
+  }
+
+  expect segment.runs == [
+    Run { gap: -origin, count: 1, limit: 7 },
+    Run { gap: 60, count: 3, limit: 7 },
+    Run { gap: 60, count: 1, limit: 8 },
+  ]
+}
+
+test "a time that's repeated or earlier is refused" {
+  var segment = Segment.new()
+  segment.add(reading_at(60))
+  time = each(60, 59, timestamp.earliest)
+  expect segment.add(reading_at(time)) fails problem
+    and problem == OutOfOrder { time, last_time: 60 }
+  expect segment.readings() == [reading_at(60)]
+}
+
+test "the earliest and latest times fit in one segment" {
+  var segment = Segment.new()
+  readings = [reading_at(timestamp.earliest), reading_at(timestamp.latest)]
+  for reading in readings { segment.add(reading) }
+  expect segment.readings() == readings
+}
+
+type Step = Int where -1 <= it <= 3
+
+test "a segment gives back the readings that it accepted" (steps: List<(Step, Bool)>) {
+  var segment = Segment.new(), accepted = List<Reading>(), time = 0
+  for (step, is_strict) in steps {
+    time += step
+    reading = reading_at(time, limit: Int(is_strict))
+    if accepted.all(earlier => earlier.time < time) {
+      segment.add(reading)
+      accepted.push(reading)
+    } else {
+      expect segment.add(reading) fails OutOfOrder { .. }
+    }
+  }
+
+  expect segment.readings() == accepted
+}
