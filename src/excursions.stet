@@ -1,0 +1,94 @@
+// Finds the stretches of time in which a segment was over its limit.
+import ./packing
+import ./segment { Reading, Segment }
+import ./temperature { Temperature }
+import ./timestamp { Seconds }
+
+// `ongoing` means that the segment's last reading is still over the limit.
+pub type Ending = cooled | limit_changed | ongoing
+
+// It starts at a reading that's over the limit. It ends at the next one that isn't, or that has
+// another limit, or else at the segment's last reading.
+pub data Excursion {
+  start: Seconds,
+  end: Seconds,
+  limit: Temperature,
+  peak: Temperature,
+  ending: Ending,
+}
+
+pub fn find(readings: [Reading]) -> List<Excursion> {
+  proved require every i in 1..readings.size { readings[i - 1].time < readings[i].time }
+
+  // A segment is flagged just when one of its packed readings is over its limit.
+  claim result.is_empty()
+    == every reading in readings { packing.decode(reading.packed) <= reading.limit }
+
+  // No such reading is left out, or is hotter than the peak that's given for it.
+  claim every reading in readings {
+    if packing.decode(reading.packed) > reading.limit {
+      any excursion in result { covers(excursion, reading) }
+    }
+  }
+
+  var found = List<Excursion>()
+
+  // For each reading that's over its limit, this is the position of its excursion.
+  spec var owners = List<Int>()
+  for at, reading in readings {
+    invariant owners.size == at
+    invariant if found.last() is some(last) { at > 0 and last.end <= readings[at - 1].time }
+    invariant every excursion in found { excursion.start <= excursion.end }
+    invariant every i in 0..at {
+      if packing.decode(readings[i].packed) > readings[i].limit {
+        0 <= owners[i] < found.size and covers(found[owners[i]], readings[i])
+      }
+    }
+
+    Reading { time, limit, .. } = reading
+    value = packing.decode(reading.packed)
+    if found.last() is some(last) and last.ending is :ongoing {
+      edit open = found[found.size - 1]
+      open.end = time
+      if limit != open.limit {
+        open.ending = :limit_changed
+      } else if value <= limit {
+        open.ending = :cooled
+      } else {
+        open.peak = max(open.peak, value)
+        spec owners = owners + [found.size - 1]
+        continue
+      }
+    }
+
+    spec owners = owners + [found.size]
+    if value > limit {
+      found.push(Excursion { start: time, end: time, limit, peak: value, ending: :ongoing })
+    }
+  }
+
+  found
+}
+
+spec fn covers(excursion: Excursion, reading: Reading) -> Bool {
+  excursion.start <= reading.time <= excursion.end
+    and excursion.limit == reading.limit
+    and excursion.peak >= packing.decode(reading.packed)
+}
+
+// Whether readings that were all within the limit could have been rounded up to this peak.
+pub fn Excursion.may_be_rounding(self) -> Bool { @peak == packing.decode(packing.round_up(@limit)) }
+
+// Follows a measurement from rounding to the search, to prove that one over its limit gets its
+// segment flagged, whatever the segment held before.
+pub fn is_flagged_after(
+  take segment: Segment,
+  time: Seconds,
+  measured: Temperature,
+  limit: Temperature,
+) -> Bool {
+  claim if succeeds and measured > limit { result }
+
+  segment.add(Reading { time, packed: packing.round_up(measured), limit })
+  not find(segment.readings()).is_empty()
+}
