@@ -10,8 +10,11 @@ pub data HeatLog { segments: Map<Name, Segment> = Map() }
 // The new readings of the segment `name` don't all come after those that it has.
 pub data Overlap { name: Text, cause: segment.OutOfOrder }
 
+pub spec fn HeatLog.reading_count(self) -> Int { @segments.values().sum(each => each.packed.size) }
+
+// Each reading is one record of the file.
 pub fn HeatLog.record_count(self) -> Size {
-  claim result == @segments.values().sum(each => each.packed.size)
+  claim result == @reading_count()
 
   var count = 0
   for _, each in @segments { count += each.packed.size }

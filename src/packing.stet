@@ -53,12 +53,12 @@ pub fn put_one_by_one(edit out: List<u8>, readings: [Packed]) {
 // Writes two readings with each 32-bit store.
 pub fn put_in_pairs(edit out: List<u8>, readings: [Packed]) {
   claim same as put_one_by_one
-  claim out.size == old out.size + 2 * readings.size
+  claim out.size == old out.size + 2 * readings.size and out[..old out.size] == old out
 
   var at: Size = 0
   while at + 1 < readings.size {
     invariant out == put_one_by_one.after(at).out
-    invariant out.size == old out.size + 2 * at
+    invariant out.size == old out.size + 2 * at and out[..old out.size] == old out
 
     out.put_le32(F16Pair.of(readings[at], readings[at + 1]).bits())
     at += 2

@@ -28,6 +28,26 @@ pub data OutOfOrder { time: Seconds, last_time: Seconds }
 
 pub fn Segment.new() -> Segment { Segment {} }
 
+// Rebuilds a segment from its parts. Returns none unless the runs stand for just that many
+// readings, and end by the year 9999.
+pub fn Segment.of_runs(take runs: List<Run>, take packed: List<Packed>) -> Segment? {
+  claim if result is some(built) { built.runs == old runs and built.packed == old packed }
+
+  var count = 0, last_time = origin
+  for at, run in runs {
+    invariant count == times_of(runs[..at]).size and last_time == end_of(runs[..at])
+
+    prove runs[..at + 1][..at] == runs[..at]
+    length = try run.gap.checked_mul(run.count)
+    if length > timestamp.latest - last_time { return none }
+    last_time += length
+    count += run.count
+  }
+
+  if count != packed.size { return none }
+  Segment { runs, packed, last_time }
+}
+
 pub fn Segment.add(edit self, reading: Reading) {
   // A reading is refused just when it isn't later than all the others, and then nothing changes.
   claim succeeds == every time in times_of(old @runs) { time < reading.time }

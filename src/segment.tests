@@ -48,3 +48,11 @@ test "a segment gives back the readings that it accepted" (steps: List<(Step, Bo
 
   expect segment.readings() == accepted
 }
+
+test "runs have to match their readings, and end in time" {
+  two = [packing.round_up(0), packing.round_up(1)]
+  longest = timestamp.latest - origin
+  expect Segment.of_runs([Run { gap: 1, count: 2, limit: 0 }], two) is not none
+  expect Segment.of_runs([Run { gap: 1, count: each(1, 3), limit: 0 }], two) is none
+  expect Segment.of_runs([Run { gap: longest, count: each(2, longest), limit: 0 }], two) is none
+}

@@ -1,0 +1,153 @@
+// The log's file format. Numbers of a fixed size are little-endian, and varints are LEB128.
+//
+//   4 bytes    "THL" and the format's version, which is 1
+//   8 bytes    the number of records
+//   8 bytes    the size of the directory in bytes
+//   directory  an entry for each segment
+//   records    a 16-bit float for each reading, segment by segment in the directory's order
+//   4 bytes    the CRC-32C of all that comes before
+//
+// An entry has the size of the segment's name, the name in UTF-8, its number of records, its number
+// of runs, and then each run (see segment.Run):
+//
+//   varint     twice its gap in seconds, plus 1 if the next line follows. Otherwise its count is 1
+//   varint     twice its count, plus 1 if the next line follows. Otherwise its limit is unchanged
+//   varint     its limit in ticks, zigzag-encoded. The limit before a segment's first run is 0
+//
+// A segment's first gap is counted from one second before the year 0.
+import crc
+import cursor { Cursor }
+import leb128
+import ./heat_log { HeatLog, Name }
+import ./packing
+import ./segment { Run, Segment, Span }
+import ./temperature { Temperature }
+
+const signature: [u8] = "THL"
+const version: u8 = 1
+const record_count_at = 4
+const directory_size_at = 12
+const header_size = 20
+const checksum_size = 4
+
+pub table Unreadable | message: Str {
+  not_a_log          | "it isn't a tray heat log"
+  unknown_version    | "it's in a version of the format that this program doesn't know"
+  bad_checksum       | "the log is damaged or incomplete: its checksum is wrong"
+  wrong_count        | "the log is damaged: its record count doesn't match its records"
+  bad_directory      | "the log is damaged: its list of segments is invalid"
+  bad_record         | "the log is damaged: a reading isn't a finite number"
+}
+
+// Whether the header's record count is `count`, and the file has just that many records.
+spec fn has_records(file: [u8], count: Int) -> Bool {
+  file.size >= header_size
+    and file.load_le64(record_count_at) == count
+    and file.size == header_size + file.load_le64(directory_size_at) + 2 * count + checksum_size
+}
+
+pub fn encode(log: HeatLog) -> List<u8> {
+  claim has_records(result, log.reading_count())
+
+  var directory = List<u8>()
+  for name, each in log.segments { put_entry(edit directory, name, each) }
+
+  record_count = log.record_count()
+  var file = List<u8>()
+  file.reserve(header_size + directory.size + 2 * record_count + checksum_size)
+  file.extend(signature)
+  file.push(version)
+  file.put_le64(u64(record_count))
+  file.put_le64(u64(directory.size))
+  file.extend(directory)
+  put_records(edit file, log)
+  file.put_le32(crc.crc32c(0, file))
+  file
+}
+
+fn put_records(edit out: List<u8>, log: HeatLog) {
+  claim out.size == old out.size + 2 * log.reading_count() and out[..old out.size] == old out
+
+  for _, each in log.segments { packing.put_in_pairs(edit out, each.packed) }
+}
+
+fn put_entry(edit out: List<u8>, name: Str, entry: Segment) {
+  cursor.put_length_prefixed(edit out, name)
+  leb128.put(edit out, u64(entry.packed.size))
+  leb128.put(edit out, u64(entry.runs.size))
+  var limit = 0
+  for run in entry.runs {
+    has_limit = run.limit != limit
+    has_count = has_limit or run.count > 1
+    leb128.put(edit out, u64(2 * run.gap + Int(has_count)))
+    if has_count { leb128.put(edit out, u64(2 * run.count + Int(has_limit))) }
+    if has_limit { leb128.put_zigzag(edit out, run.limit) }
+    limit = run.limit
+  }
+}
+
+pub fn decode(file: [u8]) -> HeatLog fails Unreadable {
+  claim if succeeds { has_records(file, result.reading_count()) }
+
+  check_envelope(file)
+  body = file[header_size..file.size - checksum_size]
+  directory_size = Size.of(file.load_le64(directory_size_at)) else fail :bad_directory
+  if directory_size > body.size { fail :bad_directory }
+
+  var log = HeatLog {}, directory = cursor.new(body[..directory_size])
+  var records = body[directory_size..]
+  while not directory.is_at_end() {
+    invariant body.size == directory_size + 2 * log.reading_count() + records.size
+
+    (name, count, runs) = read_entry(edit directory) catch _ { fail :bad_directory }
+    if log.segments.has(name) { fail :bad_directory }
+    if count > records.size / 2 { fail :wrong_count }
+    packed = packing.read_all(records[..2 * count]) else fail :bad_record
+    log.segments[name] = Segment.of_runs(runs, packed) else fail :bad_directory
+    records = records[2 * count..]
+  }
+
+  if not records.is_empty() or file.load_le64(record_count_at) != u64(log.record_count()) {
+    fail :wrong_count
+  }
+
+  log
+}
+
+// Checks the signature, the version and the checksum.
+fn check_envelope(file: [u8]) fails Unreadable {
+  claim if succeeds { file.size >= header_size + checksum_size }
+
+  if not file.starts_with(signature) { fail :not_a_log }
+  if file.get(signature.size) is some(found) and found != version { fail :unknown_version }
+  end = file.size - checksum_size
+  if end < header_size or file.load_le32(end) != crc.crc32c(0, file[..end]) { fail :bad_checksum }
+}
+
+// Returns a segment's name, its number of records and its runs.
+fn read_entry(edit directory: Cursor) -> (Name, Size, List<Run>) {
+  text = directory.length_prefixed().utf8() else fail Unreadable.bad_directory
+  name = Name.of(text) else fail Unreadable.bad_directory
+  record_count = directory.varint_size()
+  run_count = directory.varint_size()
+
+  var runs = List<Run>(), limit: Temperature = 0
+  for _ in 0..run_count {
+    (gap, has_count) = read_flagged(edit directory)
+    (count, has_limit) = if has_count { read_flagged(edit directory) } else { (1, false) }
+    if has_limit {
+      limit = Temperature.of(directory.zigzag_varint()) else fail Unreadable.bad_directory
+    }
+
+    runs.push(Run { gap, count, limit })
+  }
+
+  (name, record_count, runs)
+}
+
+// Reads a number that has a flag in its lowest bit.
+fn read_flagged(edit directory: Cursor) -> (Span, Bool) {
+  word = directory.varint()
+  number = Span.of(word / 2) else fail Unreadable.bad_directory
+  (number, word % 2 == 1)
+}
