@@ -1,0 +1,55 @@
+import ./temperature { ticks_per_degree }
+
+fn log_of(lines: [Str]) -> HeatLog {
+  var log = HeatLog {}
+  for line in lines { add_line(edit log, line) }
+  log
+}
+
+test "a row is read the same with quotes, spaces or another zone" {
+  line = each(
+    "1970-01-01T00:01:00Z,T 1,70.01,70",
+    " 1970-01-01 01:01:00.5+01:00 , T 1 , +70.01 , 70.0 ",
+    `"1970-01-01T00:01:00Z","T 1",70.01,"70"`,
+  )
+
+  packed = packing.round_up(70 * ticks_per_degree + ticks_per_degree / 16)
+  expect log_of([line]).segments["T 1"].readings()
+    == [Reading { time: 60, packed, limit: 70 * ticks_per_degree }]
+}
+
+test "a quoted name may have a comma or a quote" {
+  expect log_of([`1970-01-01T00:00:00Z,"Riser, 12"" tray",1,2`]).segments.keys()
+    == [`Riser, 12" tray`]
+}
+
+test "blank lines and column names are skipped, but only in the right order" {
+  expect log_of(["", " ", "time,segment,temperature,limit", `"Time",Segment,Temperature,LIMIT`])
+    == HeatLog {}
+  expect log_of(["time,segment,limit,temperature"]) fails BadRow(:bad_time)
+}
+
+test "a reading that's over by less than a tick is still over" {
+  reading =
+    log_of(["1970-01-01T00:00:00Z,a,69.99999999999,69.99999999998"]).segments["a"].readings()[0]
+  expect packing.decode(reading.packed) > reading.limit
+}
+
+test "each kind of bad row" {
+  var log = HeatLog {}
+  expect add_line(edit log, [0xff]) fails BadRow(:not_utf8)
+  expect log_of([`1970-01-01T00:00:00Z,"a,1,2`]) fails BadRow(:bad_quotes)
+  expect log_of(["1970-01-01T00:00:00Z,a,1"]) fails BadRow(:wrong_cells)
+  expect log_of(["1970-01-01T00:00:00Z,a,70,5,70"]) fails BadRow(:wrong_cells)
+  expect log_of([`1970-01-01T00:00:00Z,"a",70,5,70`]) fails BadRow(:wrong_cells)
+  expect log_of(["1970-01-01T00:00:00,a,1,2"]) fails BadRow(:bad_time)
+  expect log_of(["1970-01-01T00:00:00Z,,1,2"]) fails BadRow(:bad_name)
+  expect log_of(["1970-01-01T00:00:00Z,a,65505,2"]) fails BadRow(:bad_temperature)
+  expect log_of(["1970-01-01T00:00:00Z,a,1,"]) fails BadRow(:bad_limit)
+}
+
+test "times only have to increase within a segment" {
+  (early, late) = ("1970-01-01T00:00:00Z", "1970-01-01T00:00:01Z")
+  expect log_of(["{late},a,1,2", "{early},b,1,2"]).record_count() == 2
+  expect log_of(["{late},a,1,2", "{early},a,1,2"]) fails Overlap(_)
+}
