@@ -5,6 +5,7 @@ import io
 import system
 import ./heat_log { HeatLog, Overlap }
 import ./log_format
+import ./report
 import ./rows
 import ./timestamp
 
@@ -14,6 +15,8 @@ data Options { command: Command }
 type Command =
   // add CSV rows of time,segment,temperature,limit
   | pack(log: cli.File, files: List<cli.FileOrDash>)
+  // list the segments that went over their limits, and when
+  | report(log: cli.File)
 
 Options is cli.Cli { command as "COMMAND" }
 
@@ -56,6 +59,8 @@ fn read_rows(edit run: HeatLog, take input: io.Reader) {
   })
 }
 
+fn load(log_file: cli.File) -> HeatLog { decode(log_file, io.read(log_file.path())) }
+
 fn decode(log_file: cli.File, bytes: [u8]) -> HeatLog {
   log_format.decode(bytes) catch problem {
     fail Refused { message: "{log_file}: {problem.message}" }
@@ -70,6 +75,7 @@ fn describe(overlap: Overlap) -> Text {
 fn dispatch(command: Command) {
   match command {
     :pack(log_file, files) => pack(log_file, files)
+    :report(log_file) => io.write_stdout(report.text(load(log_file)))
   }
 }
 

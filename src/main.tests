@@ -92,6 +92,7 @@ table Concurrent | arguments: Str {
   pack_monday    | "pack log monday"
   pack_tuesday   | "pack log tuesday"
   pack_elsewhere | "pack log elsewhere"
+  report         | "report log"
 }
 
 test "two commands at once act as if one ran after the other" (
@@ -99,4 +100,60 @@ test "two commands at once act as if one ran after the other" (
   second: Concurrent,
 ) with scenarios {
   with_tool(() => check_concurrent(first.arguments, second.arguments))
+}
+
+test "the report comes from the log alone, and an excursion may span two runs" with scenarios {
+  with_tool(() => {
+    expect run_command("pack log", input: monday).exit_code == 0
+    expect run_command("pack log", input: tuesday).exit_code == 0
+    expect run_command("report log") == printed("""
+      T-02: 1 excursion, 23:59:00 in all
+        2027-01-04T09:01:00Z to 2027-01-05T09:00:00Z  23:59:00  peak 70.0625, limit 70
+
+      T-03: 1 excursion, 0:00:00 in all
+        2027-01-05T09:00:00Z to 2027-01-05T09:00:00Z  0:00:00  peak 90.5, limit 90 (still over at the last reading)
+
+      2 of 3 segments to derate
+
+      """)
+  })
+}
+
+test "a missing or damaged log gets no report" with scenarios {
+  with_tool(() => {
+    expect run_command("report log")
+      == CommandResult { exit_code: 2, stderr: "trayheat: log: no such file or folder\n" }
+    expect run_command("pack log monday").exit_code == 0
+    whole = read_file_bytes("log") else panic("it was just packed")
+    write_file("log", whole[..whole.size - 2])
+    expect run_command(each("report log", "pack log tuesday"))
+      == refused("log: the log is damaged or incomplete: its checksum is wrong")
+  })
+}
+
+// A limit in tenths of a degree, of any size or sign.
+type Tenths = Int where -655_000 <= it <= 655_000
+
+// Writes tenths + excess / 10^18 degrees.
+fn degrees_text(tenths: Int, excess: u8) -> Text {
+  units = i128(tenths) * 100_000_000_000_000_000 + i128(excess)
+  digits = "{if units < 0 { -units } else { units }}".pad_start(19, '0')
+  "{if units < 0 { "-" } else { "" }}{digits[..digits.size - 18]}.{digits[digits.size - 18..]}"
+}
+
+test "a segment that was over by the least amount is still flagged after a later run" (
+  limits: List<Tenths>,
+) with scenarios {
+  var first = "", second = ""
+  for i, limit in limits {
+    first.add("2027-01-04T09:00:00Z,T{i},{degrees_text(limit, 1)},{degrees_text(limit, 0)}\n")
+    second.add("2027-01-04T09:01:00Z,T{i},-65504,{degrees_text(limit, 0)}\n")
+  }
+
+  with_tool(() => {
+    expect run_command("pack log", input: first).exit_code == 0
+    expect run_command("pack log", input: second).exit_code == 0
+    lines = run_command("report log").stdout.lines().map(line => Text(line))
+    for i in 0..limits.size { expect lines.has("T{i}: 1 excursion, 0:01:00 in all") }
+  })
 }

@@ -25,6 +25,10 @@ expect_text out 'packed 1 reading, and the log has 1'
 echo '2027-01-04T09:05:00Z,T-01,65,70' | expect_exit 0 "$PROGRAM" pack trays.thl
 expect_text out 'packed 1 reading, and the log has 2'
 
+expect_exit 0 "$PROGRAM" report trays.thl
+expect_text out '2027-01-04T09:00:00Z to 2027-01-04T09:05:00Z  0:05:00  peak 70.0625, limit 70'
+expect_text out '1 of 1 segment to derate'
+
 expect_exit 1 "$PROGRAM" pack trays.thl monday.csv
 expect_text err "isn't later"
 
