@@ -17,6 +17,8 @@ type Command =
   | pack(log: cli.File, files: List<cli.FileOrDash>)
   // list the segments that went over their limits, and when
   | report(log: cli.File)
+  // print every packed reading as CSV
+  | dump(log: cli.File)
 
 Options is cli.Cli { command as "COMMAND" }
 
@@ -76,6 +78,10 @@ fn dispatch(command: Command) {
   match command {
     :pack(log_file, files) => pack(log_file, files)
     :report(log_file) => io.write_stdout(report.text(load(log_file)))
+    :dump(log_file) => {
+      log = load(log_file)
+      io.with_stdout(add => rows.write(log, add))
+    }
   }
 }
 

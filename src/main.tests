@@ -119,6 +119,19 @@ test "the report comes from the log alone, and an excursion may span two runs" w
   })
 }
 
+test "a dump shows what each reading was rounded up to" with scenarios {
+  with_tool(() => {
+    expect run_command("pack log monday").exit_code == 0
+    expect run_command("dump log") == printed("""
+      time,segment,temperature,limit
+      2027-01-04T09:00:00Z,T-02,69.5,70
+      2027-01-04T09:01:00Z,T-02,70.0625,70
+      2027-01-04T09:00:00Z,T-01,41.21875,70
+
+      """)
+  })
+}
+
 test "a missing or damaged log gets no report" with scenarios {
   with_tool(() => {
     expect run_command("report log")
@@ -126,7 +139,7 @@ test "a missing or damaged log gets no report" with scenarios {
     expect run_command("pack log monday").exit_code == 0
     whole = read_file_bytes("log") else panic("it was just packed")
     write_file("log", whole[..whole.size - 2])
-    expect run_command(each("report log", "pack log tuesday"))
+    expect run_command(each("report log", "dump log", "pack log tuesday"))
       == refused("log: the log is damaged or incomplete: its checksum is wrong")
   })
 }

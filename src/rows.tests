@@ -1,3 +1,4 @@
+import ./samples { Sample }
 import ./temperature { ticks_per_degree }
 
 fn log_of(lines: [Str]) -> HeatLog {
@@ -52,4 +53,20 @@ test "times only have to increase within a segment" {
   (early, late) = ("1970-01-01T00:00:00Z", "1970-01-01T00:00:01Z")
   expect log_of(["{late},a,1,2", "{early},b,1,2"]).record_count() == 2
   expect log_of(["{late},a,1,2", "{early},a,1,2"]) fails Overlap(_)
+}
+
+fn written(log: HeatLog) -> Text {
+  var bytes = List<u8>()
+  write(log, piece => bytes.extend(piece))
+  bytes.into_text() else panic("rows are text")
+}
+
+test "a name is quoted where it has to be" {
+  row = `1970-01-01T00:00:00Z,"Riser, 12"" tray",-1.5,70.3`
+  expect written(log_of([row])) == "time,segment,temperature,limit\n{row}\n"
+}
+
+test "the rows of a log pack into the same log" (readings: List<Sample>) {
+  log = samples.log_of(readings)
+  expect log_of(written(log).lines()) == log
 }
