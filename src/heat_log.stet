@@ -4,8 +4,9 @@ import ./segment { Segment }
 // A name is printed as it is, so it can't have control characters.
 pub type Name = Text where not it.is_blank() and not it.chars.any(c => c.is_unsafe_to_print())
 
-// Segments are in the order in which they were first seen.
-pub data HeatLog { segments: Map<Name, Segment> = Map() }
+// Segments are in the order in which they were first seen. A key is checked as a Name when it's
+// added. If that were its type, every row's lookup would copy and check it again.
+pub data HeatLog { segments: Map<Text, Segment> = Map() }
 
 // The new readings of the segment `name` don't all come after those that it has.
 pub data Overlap { name: Text, cause: segment.OutOfOrder }

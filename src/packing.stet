@@ -14,9 +14,9 @@ pub fn round_up(temperature: Temperature) -> Packed {
   claim decode(result) >= temperature
   claim if step_down(result) is some(lower) { decode(lower) < temperature }
 
-  // The nearest float is the answer or is one step short of it. The loops don't rely on that, so
+  // This guess is the answer or is one step short of it. The loops don't rely on that, so
   // neither do the claims.
-  var packed: Packed = F16.from_f64(F64(temperature) / F64(ticks_per_degree))
+  var packed: Packed = F16.from_f32(F32(temperature) / F32(ticks_per_degree))
   while decode(packed) < temperature {
     packed = step_up(packed) else panic("no temperature is above the largest float")
   }

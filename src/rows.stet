@@ -21,7 +21,6 @@ pub table BadRow  | message: Str {
 // Packs the line's reading into the log. A blank line or a row of column names adds nothing.
 pub fn add_line(edit log: HeatLog, line: [u8]) fails BadRow | Overlap {
   text = line.utf8() else fail BadRow.not_utf8
-  if text.is_blank() { return }
   if text.has('"') {
     rows = csv.rows(text, ',') catch _ { fail BadRow.bad_quotes }
     [[time, name, measured, limit]] = rows else fail BadRow.wrong_cells
@@ -29,7 +28,11 @@ pub fn add_line(edit log: HeatLog, line: [u8]) fails BadRow | Overlap {
   }
 
   // Loggers seldom quote, and a line without quotes can be split with no copying.
-  (time, some(after_time)) = text.cut(',') else fail BadRow.wrong_cells
+  (time, some(after_time)) = text.cut(',') else {
+    if text.is_blank() { return }
+    fail BadRow.wrong_cells
+  }
+
   (name, some(after_name)) = after_time.cut(',') else fail BadRow.wrong_cells
   (measured, some(limit)) = after_name.cut(',') else fail BadRow.wrong_cells
   if limit.has(',') { fail BadRow.wrong_cells }
@@ -46,12 +49,13 @@ fn add_cells(edit log: HeatLog, cells: [Str; 4]) fails BadRow | Overlap {
   measured = temperature.parse(measured_text) else fail BadRow.bad_temperature
   limit = temperature.parse(limit_text) else fail BadRow.bad_limit
   reading = reading_of(time, measured, limit)
-  if not log.segments.has(name) {
-    new_name = Name.of(name) else fail BadRow.bad_name
-    log.segments[new_name] = Segment.new()
-  }
+  edit tray = log.segments.get_or_insert_by(name, () => new_segment(name))
+  tray.add(reading) catch cause { fail Overlap { name, cause } }
+}
 
-  log.segments[name].add(reading) catch cause { fail Overlap { name, cause } }
+fn new_segment(name: Str) -> Segment {
+  if Name.of(name) is none { fail BadRow.bad_name }
+  Segment.new()
 }
 
 // The temperature is rounded up and the limit down, so that neither can hide an excursion.
