@@ -1,0 +1,47 @@
+#!/bin/sh
+# Packs half a year of readings from 20 segments, a month at a time, and checks the log's size, every
+# packed reading and the report against what awk works out for itself.
+set -eu
+
+segments=20
+minutes=264960  # July to December.
+
+# Segment s peaks at 55.01 + s degrees. So T15 goes just 0.01 over the limit of 70, and T14 stays under.
+measured='function measured(s, minute) { return (2000 + s * 100 + (minute * 37) % 3502) / 100 }'
+
+first_minute=0
+for month_and_days in 7:31 8:31 9:30 10:31 11:30 12:31; do
+  days=${month_and_days#*:}
+  awk -v month="${month_and_days%:*}" -v days="$days" -v first="$first_minute" -v n="$segments" "$measured"'
+    BEGIN {
+      for (m = 0; m < days * 1440; m++) {
+        time = sprintf("2026-%02d-%02dT%02d:%02d:00Z", month, 1 + int(m / 1440), int(m / 60) % 24, m % 60)
+        for (s = 0; s < n; s++) printf "%s,T%02d,%.2f,70\n", time, s, measured(s, first + m)
+      }
+    }' | "$PROGRAM" pack trays.thl > out
+  first_minute=$((first_minute + days * 1440))
+done
+
+records=$((segments * minutes))
+grep -qF 'the log has 5,299,200' out
+
+# The header has the count, and a reading takes two bytes.
+[ "$(od -An -tu4 -j4 -N4 trays.thl | tr -d ' ')" = "$records" ]
+[ "$(wc -c < trays.thl)" -lt $((2 * records + 1000)) ]
+
+"$PROGRAM" dump trays.thl | awk -F, -v minutes="$minutes" -v records="$records" "$measured"'
+  NR > 1 {
+    minute = (NR - 2) % minutes
+    raw = measured(int((NR - 2) / minutes), minute)
+    step = raw < 32 ? 1 / 64 : raw < 64 ? 1 / 32 : 1 / 16
+    if ($3 < raw || $3 >= raw + step || (minute > 0 && $1 <= last_time)) {
+      print "measured " raw ", but the log has " $0
+      exit 1
+    }
+    last_time = $1
+  }
+  END { if (NR - 1 != records) exit 1 }'
+
+"$PROGRAM" report trays.thl > report
+[ "$(grep -o '^T[0-9]*' report | tr '\n' ' ')" = 'T15 T16 T17 T18 T19 ' ]
+[ "$(tail -n 1 report)" = '5 of 20 segments to derate' ]
