@@ -17,3 +17,19 @@
 5. The record count in the header always matches the records present.
 6. A run is added whole or not at all, and never costs me a reading that was already in the log.
 7. A damaged log is refused, and is never reported as all clear.
+
+## Other rules
+- Times are kept to the second and printed in UTC. A fraction of a second is dropped, so a segment
+  can't have two readings in one second.
+- Every row has its own limit, and is judged by it. A change of limit ends an excursion, and starts a
+  new one if the segment is still over.
+- An excursion that's still going at the segment's last reading ends there, and is marked so. Its
+  duration may be 0:00:00.
+- A limit isn't rounded to 16 bits. It's kept to 2^-24 of a degree, rounded down.
+- The columns' order is fixed. Blank lines and rows of column names are skipped wherever they are.
+  Cells may be quoted but can't span lines, and spaces around them are dropped.
+- A number with an exponent, such as 1e3, is refused.
+- Segment names are compared exactly, and can't be blank or have control characters. The report
+  sorts them by their bytes, and a dump has them in the order in which they were first seen.
+- `pack` replaces the whole file, so it needs room for a second copy. It refuses an existing file
+  that isn't a log, even an empty one.
