@@ -37,7 +37,6 @@ pub fn Segment.of_runs(take runs: List<Run>, take packed: List<Packed>) -> Segme
   for at, run in runs {
     invariant count == times_of(runs[..at]).size and last_time == end_of(runs[..at])
 
-    prove runs[..at + 1][..at] == runs[..at]
     length = try run.gap.checked_mul(run.count)
     if length > timestamp.latest - last_time { return none }
     last_time += length

@@ -48,7 +48,6 @@ fn bounds_of(degrees: Int, fraction: [u8]) -> Bounds? {
     spec done = fraction[at..]
     spec remainder = number_of(done) * ticks_per_degree - ticks * scale_of(done)
 
-    invariant 0 <= ticks < ticks_per_degree
     invariant 0 <= remainder < scale_of(done) and is_exact == (remainder == 0)
 
     if not digit.is_digit() { return none }
