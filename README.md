@@ -40,8 +40,8 @@ wavers. The file's format is at the top of [src/log_format.stet](src/log_format.
 
 ## What's proved
 These hold whenever the code returns. That it never panics is only tested.
-- A number's digits, however many, are turned into the nearest multiples of 2^-24 on each side of it.
-  Splitting a row into cells, and reading a number's sign and whole part, are only tested.
+- However many decimal places a number has, reading it gives the nearest multiples of 2^-24 on each
+  side. Its sign and whole part, which numbers are accepted, and splitting a row are only tested.
 - A packed reading decodes to no less than the reading, and the float one step down decodes to less.
   Decoding and stepping are tested, on every finite 16-bit float.
 - Writing packed readings in pairs gives the same bytes as writing them one by one.
