@@ -28,9 +28,16 @@ type Refused { message: Text }
 // All of the input is read before the log is touched, so a bad row changes nothing, and a slow pipe
 // doesn't hold up other runs.
 fn pack(log_file: cli.File, files: [cli.FileOrDash]) {
+  // The log is only saved once every file has been opened and its rows have been read.
+  claim before io.update(_, _, _, _) {
+    read_rows.calls.size == max(files.size, 1) and read_rows never failed and every file in files {
+      any read_file(_, named) returned _ { named == file }
+    }
+  }
+
   var run = HeatLog {}
   if files.is_empty() { read_rows(edit run, io.stdin()) }
-  for file in files { read_rows(edit run, io.reader_or_stdin(file.path())) }
+  for file in files { read_file(edit run, file) }
 
   // The file is replaced in one step, so its header and its records can never disagree.
   var total = 0
@@ -43,6 +50,10 @@ fn pack(log_file: cli.File, files: [cli.FileOrDash]) {
 
   added = run.record_count().with_noun("reading", "readings")
   Console.print("packed {added}, and the log has {total.with_commas()}")
+}
+
+fn read_file(edit run: HeatLog, file: cli.FileOrDash) {
+  read_rows(edit run, io.reader_or_stdin(file.path()))
 }
 
 fn read_rows(edit run: HeatLog, take input: io.Reader) {

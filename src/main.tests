@@ -46,6 +46,22 @@ test "later runs are added to the log, which is the same as if they'd come at on
   })
 }
 
+test "every file is read, however many there are" with scenarios {
+  count = each(3, 4, 366)  // A year has a file for each day.
+  with_tool(() => {
+    var arguments = "pack log"
+    for i in 0..count {
+      write_file("day{i}", "2027-01-04T09:00:00Z,T{i},70.01,70\n")
+      arguments.add(" day{i}")
+    }
+
+    expect run_command("{arguments} absent").exit_code == 2
+    expect run_command(arguments) == printed("packed {count} readings, and the log has {count}\n")
+    report = run_command("report log").stdout
+    for i in 0..count { expect report.contains("T{i}: 1 excursion") }
+  })
+}
+
 test "a run that's refused leaves the log as it was" with scenarios {
   with_tool(() => {
     expect run_command("pack log monday").exit_code == 0
