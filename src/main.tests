@@ -2,6 +2,8 @@
 import server/scenarios {
   CommandResult, check_all_or_nothing, check_concurrent, read_file_bytes, run_command, write_file,
 }
+import ./model { Row }
+import ./samples { Gap, Tray }
 
 const monday = """
   time,segment,temperature,limit
@@ -185,4 +187,81 @@ test "a segment that was over by the least amount is still flagged after a later
     lines = run_command("report log").stdout.lines().map(line => Text(line))
     for i in 0..limits.size { expect lines.has("T{i}: 1 excursion, 0:01:00 in all") }
   })
+}
+
+// Packs each run's files with one command, and compares the report and the dump with the model's.
+fn check_against_model(runs: [List<List<Row>>]) {
+  with_tool(() => {
+    var all = List<Row>()
+    for files in runs {
+      var arguments = "pack log"
+      for i, file in files {
+        write_file("file{i}", model.csv(file))
+        arguments.add(" file{i}")
+        all.extend(file)
+      }
+
+      added = files.sum(file => file.size).with_noun("reading")
+      expect run_command(arguments)
+        == printed("packed {added}, and the log has {all.size.with_commas()}\n")
+    }
+
+    expect run_command("report log") == printed(model.report(all))
+    expect run_command("dump log") == printed(model.dump(all))
+  })
+}
+
+table Limit | hundredths: Int {
+  whole     | 7000
+  between   | 7030
+  frozen    | -1000
+  thawing   | -30
+  furnace   | 300_150
+}
+
+// How far a reading is above its limit, in hundredths of a degree.
+type Excess = Int where -8 <= it <= 8
+
+type Step = row(Tray, Gap, Limit, Excess) | repeat(Excess) | next_file | next_run
+
+test "the report and the dump match a plain model, however the rows are split up" (
+  steps: List<Step>,
+) with scenarios {
+  var runs: List<List<List<Row>>> = [[[]]]
+  var row = Row { seconds: -86_400, name: "b", measured: 7000, limit: 7000 }
+  for step in steps {
+    edit files = runs[runs.size - 1]
+    match step {
+      :row(tray, gap, limit, excess) => {
+        row = Row {
+          seconds: row.seconds + gap.seconds,
+          name: tray.name,
+          measured: limit.hundredths + excess,
+          limit: limit.hundredths,
+        }
+
+        files[files.size - 1].push(row)
+      }
+      :repeat(excess) => {
+        row = Row { ..row, seconds: row.seconds + 60, measured: row.limit + excess }
+        files[files.size - 1].push(row)
+      }
+      :next_file => files.push([])
+      :next_run => runs.push([[]])
+    }
+  }
+
+  check_against_model(runs)
+}
+
+test "a segment that hovers at its limit has every excursion listed" with scenarios {
+  rows = List.filled_by(2200, i => Row {
+    seconds: 60 * i,
+    name: "a",
+    measured: if i % 2 == 0 { 7001 + i } else { 7000 },
+    limit: 7000,
+  })
+
+  expect model.report(rows).starts_with("a: 1,100 excursions, 18:20:00 in all\n")
+  check_against_model([[copy rows[..999]], [copy rows[999..]]])
 }

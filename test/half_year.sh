@@ -45,3 +45,23 @@ grep -qF 'the log has 5,299,200' out
 "$PROGRAM" report trays.thl > report
 [ "$(grep -o '^T[0-9]*' report | tr '\n' ' ')" = 'T15 T16 T17 T18 T19 ' ]
 [ "$(tail -n 1 report)" = '5 of 20 segments to derate' ]
+
+# Every excursion is listed, with its times and its duration.
+awk -v n="$segments" -v minutes="$minutes" "$measured"'
+  function time(minute,  day, month) {
+    day = int(minute / 1440)
+    for (month = 7; day >= days[month - 6]; month++) day -= days[month - 6]
+    return sprintf("2026-%02d-%02dT%02d:%02d:00Z", month, day + 1, int(minute / 60) % 24, minute % 60)
+  }
+  BEGIN {
+    split("31 31 30 31 30 31", days)
+    for (s = 0; s < n; s++) {
+      for (m = 0; m < minutes; m++) {
+        if (measured(s, m) <= 70) continue
+        for (start = m; m < minutes - 1 && measured(s, m) > 70; m++) {}
+        printf "T%02d: %s %s 0:%02d:00\n", s, time(start), time(m), m - start
+      }
+    }
+  }' > expected
+[ "$(wc -l < expected)" -gt 10000 ]
+awk '/^T/ { name = $1 } /^ / { print name, $1, $3, $4 }' report | cmp - expected
