@@ -15,9 +15,54 @@ pub type Temperature = Int where -max_ticks <= it <= max_ticks
 // The nearest ticks on each side of a decimal number. They're equal if it falls on a tick.
 pub data Bounds { below: Temperature, above: Temperature }
 
+// A number just as it was written, which is `units` divided by `scale`.
+pub spec data Number { units: Int, scale: Int }
+
+// The number that the text spells, or none if it isn't a sign, digits, a point and more digits.
+// Any of those may be left out, as long as there's a digit.
+pub spec fn exact_value(text: [u8]) -> Number? {
+  claim if result is some(number) { number.scale >= 1 }
+
+  sign = if text.starts_with("-") { -1 } else { 1 }
+  rest = text[Int(text.starts_with("-") or text.starts_with("+"))..]
+  point = rest.find('.') else rest.size
+  (whole, fraction) = (rest[..point], rest[min(point + 1, rest.size)..])
+  if whole.size + fraction.size == 0 or not (are_digits(whole) and are_digits(fraction)) {
+    return none
+  }
+
+  scale = scale_of(fraction)
+  Number { units: sign * (value_of_digits(whole, 10) * scale + number_of(fraction)), scale }
+}
+
+pub spec fn Number.is_above(self, other: Number) -> Bool {
+  @units * other.scale > other.units * @scale
+}
+
+pub spec fn Number.is_at_most(self, ticks: Int) -> Bool {
+  @units * ticks_per_degree <= ticks * @scale
+}
+
+pub spec fn Number.is_at_least(self, ticks: Int) -> Bool {
+  @units * ticks_per_degree >= ticks * @scale
+}
+
+// Whether these are the nearest ticks on each side of the number.
+pub spec fn Bounds.enclose(self, number: Number) -> Bool {
+  number.is_at_least(@below)
+    and not number.is_at_least(@below + 1)
+    and number.is_at_most(@above)
+    and not number.is_at_most(@above - 1)
+}
+
 // Reads a number such as -3.25, with any number of places. Returns none if the text is anything
 // else, or is beyond the range of a 16-bit float.
 pub fn parse(text: [u8]) -> Bounds? {
+  claim (result is not none)
+    == (exact_value(text) is some(number)
+      and -65_504 * number.scale <= number.units <= 65_504 * number.scale)
+  claim if result is some(bounds) { exact_value(text) is some(number) and bounds.enclose(number) }
+
   is_negative = text.first() == '-'
   unsigned = if is_negative or text.first() == '+' { text[1..] } else { text }
   (whole, after_point) = unsigned.cut('.')
@@ -37,6 +82,7 @@ fn bounds_of(degrees: Int, fraction: [u8]) -> Bounds? {
   // With both sides multiplied by a power of ten, `exact` is the number in ticks.
   spec scale = scale_of(fraction)
   spec exact = (degrees * scale + number_of(fraction)) * ticks_per_degree
+  claim (result is not none) == (are_digits(fraction) and exact <= max_ticks * scale)
   claim if result is some(bounds) {
     bounds.below * scale <= exact < (bounds.below + 1) * scale
       and (bounds.above - 1) * scale < exact <= bounds.above * scale
@@ -48,6 +94,7 @@ fn bounds_of(degrees: Int, fraction: [u8]) -> Bounds? {
     spec done = fraction[at..]
     spec remainder = number_of(done) * ticks_per_degree - ticks * scale_of(done)
 
+    invariant are_digits(done)
     invariant 0 <= remainder < scale_of(done) and is_exact == (remainder == 0)
 
     if not digit.is_digit() { return none }
@@ -61,6 +108,10 @@ fn bounds_of(degrees: Int, fraction: [u8]) -> Bounds? {
   Bounds { below, above }
 }
 
+spec fn are_digits(text: [u8]) -> Bool {
+  every byte in text { '0' <= byte <= '9' }
+}
+
 // Ten to the power of the number of digits.
 spec fn scale_of(digits: [u8]) -> Int {
   claim result >= 1
@@ -70,6 +121,8 @@ spec fn scale_of(digits: [u8]) -> Int {
 
 // The whole number that the digits spell.
 spec fn number_of(digits: [u8]) -> Int {
+  claim if are_digits(digits) { 0 <= result < scale_of(digits) }
+
   first = digits.first() else return 0
   (Int(first) - Int('0')) * scale_of(digits[1..]) + number_of(digits[1..])
 }
