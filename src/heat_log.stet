@@ -1,5 +1,5 @@
 // The readings of every segment, as they're held in memory.
-import ./segment { Segment }
+import ./segment { Reading, Segment }
 
 // A name is printed as it is, so it can't have control characters.
 pub type Name = Text where not it.is_blank() and not it.chars.any(c => c.is_unsafe_to_print())
@@ -13,6 +13,11 @@ pub data Overlap { name: Text, cause: segment.OutOfOrder }
 
 pub spec fn HeatLog.reading_count(self) -> Int { @segments.values().sum(each => each.packed.size) }
 
+// The readings of the segment `name`, oldest first. It has none if it isn't in the log.
+pub spec fn HeatLog.history(self, name: Text) -> [Reading] {
+  if @segments.get(name) is some(tray) { tray.history() } else { [] }
+}
+
 // Each reading is one record of the file.
 pub fn HeatLog.record_count(self) -> Size {
   claim result == @reading_count()
@@ -24,10 +29,29 @@ pub fn HeatLog.record_count(self) -> Size {
 
 // Adds the readings of a later run. If it fails, some may have been added.
 pub fn HeatLog.append(edit self, later: HeatLog) {
-  for name, added in later.segments {
-    edit kept = @segments.get_or_insert(name, Segment.new())
-    for reading in added.readings() {
-      kept.add(reading) catch cause { fail Overlap { name, cause } }
+  // Every segment keeps all that it had, and gets all of the run's readings and nothing else.
+  claim if succeeds {
+    every name: Text {
+      @history(name) == (old self).history(name) + later.history(name)
     }
+  }
+
+  // A run is refused just when one of its readings isn't later than one that its segment had.
+  claim succeeds == every name, added in later.segments {
+    segment.all_before((old self).history(name), added.history())
+  }
+
+  for name, added in later.segments {
+    invariant every other: Text {
+      @history(other)
+        == (old self).history(other) + if _rest.has(other) { [] } else { later.history(other) }
+    }
+
+    invariant every other, tray in later.segments {
+      _rest.has(other) or segment.all_before((old self).history(other), tray.history())
+    }
+
+    edit kept = @segments.get_or_insert(name, Segment.new())
+    kept.append(added) catch cause { fail Overlap { name, cause } }
   }
 }

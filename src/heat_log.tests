@@ -13,6 +13,14 @@ test "the same run can't be added twice" (sample: Sample, others: List<Sample>) 
   expect log.append(run) fails overlap and overlap.name == sample.tray.name
 }
 
+test "a run is refused if any of its segments overlaps, even after others that don't" {
+  sample = Sample { tray: :a, gap: :second, measured: 0, limit: :zero }
+  var log = log_of([Sample { ..sample, tray: :c }], start: 2)
+  run = log_of([sample, Sample { ..sample, tray: :b }, Sample { ..sample, tray: :c }])
+  expect log.append(run) fails overlap
+    and overlap == Overlap { name: "c", cause: segment.OutOfOrder { time: 3, last_time: 3 } }
+}
+
 test "a name has something to print, and nothing that would control a terminal" {
   expect Name.of(each("T-01", "Riser 2, north", "Büro")) is not none
   expect Name.of(each("", " ", "a\nb", "\u{1b}[2J")) is none

@@ -26,7 +26,29 @@ pub type Segment {
 // A reading came at `time`, when its segment already had one at `last_time`.
 pub data OutOfOrder { time: Seconds, last_time: Seconds }
 
-pub fn Segment.new() -> Segment { Segment {} }
+// The readings that the segment stands for, oldest first.
+pub spec fn Segment.history(self) -> [Reading] {
+  claim result.size == @packed.size
+  claim every i, reading in result {
+    reading.time == times_of(@runs)[i]
+      and reading.limit == limits_of(@runs)[i]
+      and reading.packed == @packed[i]
+  }
+
+  // Timestamps strictly increase.
+  claim every j in 0..result.size {
+    every i in 0..j { result[i].time < result[j].time }
+  }
+
+  range_list(0, @packed.size)
+    .map(i => Reading { time: times_of(@runs)[i], packed: @packed[i], limit: limits_of(@runs)[i] })
+}
+
+pub fn Segment.new() -> Segment {
+  claim result.history() == []
+
+  Segment {}
+}
 
 // Rebuilds a segment from its parts. Returns none unless the runs stand for just that many
 // readings, and end by the year 9999.
@@ -49,15 +71,11 @@ pub fn Segment.of_runs(take runs: List<Run>, take packed: List<Packed>) -> Segme
 
 pub fn Segment.add(edit self, reading: Reading) {
   // A reading is refused just when it isn't later than all the others, and then nothing changes.
-  claim succeeds == every time in times_of(old @runs) { time < reading.time }
+  claim succeeds == every earlier in (old self).history() { earlier.time < reading.time }
   claim if fails { identical(self, old self) }
 
   // Otherwise it goes at the end, and the others stay as they were.
-  claim if succeeds {
-    times_of(@runs) == times_of(old @runs) + [reading.time]
-      and limits_of(@runs) == limits_of(old @runs) + [reading.limit]
-      and @packed == old @packed + [reading.packed]
-  }
+  claim if succeeds { @history() == (old self).history() + [reading] }
 
   if reading.time <= @last_time {
     fail OutOfOrder { time: reading.time, last_time: @last_time }
@@ -72,15 +90,31 @@ pub fn Segment.add(edit self, reading: Reading) {
 
   @packed.push(reading.packed)
   @last_time = reading.time
+  prove times_of(@runs) == times_of(old @runs) + [reading.time]
+  prove limits_of(@runs) == limits_of(old @runs) + [reading.limit]
+}
+
+// Adds the readings of a later run. If it fails, some may have been added.
+pub fn Segment.append(edit self, later: Segment) {
+  claim succeeds == all_before((old self).history(), later.history())
+  claim if succeeds { @history() == (old self).history() + later.history() }
+
+  for at, reading in later.readings() {
+    invariant @history() == (old self).history() + later.history()[..at]
+    invariant all_before((old self).history(), later.history()[..at])
+
+    @add(reading)
+  }
+}
+
+pub spec fn all_before(earlier: [Reading], later: [Reading]) -> Bool {
+  every first in earlier {
+    every second in later { first.time < second.time }
+  }
 }
 
 pub fn Segment.readings(self) -> List<Reading> {
-  claim result.size == @packed.size
-  claim every i, reading in result {
-    reading.time == times_of(@runs)[i]
-      and reading.limit == limits_of(@runs)[i]
-      and reading.packed == @packed[i]
-  }
+  claim result == @history()
 
   // Timestamps strictly increase.
   claim every i in 1..result.size { result[i - 1].time < result[i].time }
@@ -123,6 +157,11 @@ pub fn Segment.readings(self) -> List<Reading> {
 
 // The time of each reading that the runs stand for.
 pub spec fn times_of(runs: [Run]) -> [Int] {
+  claim every time in result { origin < time <= end_of(runs) }
+  claim every j in 0..result.size {
+    every i in 0..j { result[i] < result[j] }
+  }
+
   last = runs.last() else return []
   before = runs[..runs.size - 1]
   times_of(before) + range_list(0, last.count).map(i => end_of(before) + (i + 1) * last.gap)
@@ -131,6 +170,7 @@ pub spec fn times_of(runs: [Run]) -> [Int] {
 // The limit of each reading that the runs stand for.
 pub spec fn limits_of(runs: [Run]) -> [Int] {
   claim result.size == times_of(runs).size
+  claim every limit in result { limit.abs() <= temperature.max_ticks }
 
   last = runs.last() else return []
   limits_of(runs[..runs.size - 1]) + range_list(0, last.count).map(_ => Int(last.limit))
