@@ -6,12 +6,19 @@ pub type Name = Text where not it.is_blank() and not it.chars.any(c => c.is_unsa
 
 // Segments are in the order in which they were first seen. A key is checked as a Name when it's
 // added. If that were its type, every row's lookup would copy and check it again.
-pub data HeatLog { segments: Map<Text, Segment> = Map() }
+pub type HeatLog { pub readonly segments: Map<Text, Segment> = Map() }
+  // A file with any other name would be refused as damaged, along with all of its readings.
+  claim every name, _ in @segments { Name.of(name) is not none }
+
+// A new segment's name isn't a Name.
+pub data BadName {}
 
 // The new readings of the segment `name` don't all come after those that it has.
 pub data Overlap { name: Text, cause: segment.OutOfOrder }
 
 pub spec fn HeatLog.reading_count(self) -> Int { @segments.values().sum(each => each.packed.size) }
+
+pub fn HeatLog.new() -> HeatLog { HeatLog {} }
 
 // The readings of the segment `name`, oldest first. It has none if it isn't in the log.
 pub spec fn HeatLog.history(self, name: Text) -> [Reading] {
@@ -25,6 +32,35 @@ pub fn HeatLog.record_count(self) -> Size {
   var count = 0
   for _, each in @segments { count += each.packed.size }
   count
+}
+
+// Adds a reading to the segment `name`, which may be new.
+pub fn HeatLog.add(edit self, name: Str, reading: Reading) fails BadName | Overlap {
+  claim succeeds
+    == (Name.of(name) is not none and segment.all_before((old self).history(name), [reading]))
+  claim if succeeds { @is_after_adding(old self, name, reading) }
+
+  edit tray = @segments.get_or_insert_by(name, () => new_segment(name))
+  tray.add(reading) catch cause { fail Overlap { name, cause } }
+}
+
+// Whether this is the log `before`, with just one more reading at the end of the segment `name`.
+pub spec fn HeatLog.is_after_adding(self, before: HeatLog, name: [u8], reading: Reading) -> Bool {
+  every other: Text {
+    @history(other) == before.history(other) + if other == name { [reading] } else { [] }
+  }
+}
+
+fn new_segment(name: Str) -> Segment {
+  if Name.of(name) is none { fail BadName {} }
+  Segment.new()
+}
+
+// Adds a whole segment that the log doesn't have yet.
+pub fn HeatLog.insert(edit self, name: Name, take tray: Segment) {
+  proved require not @segments.has(name)
+
+  @segments[name] = tray
 }
 
 // Adds the readings of a later run. If it fails, some may have been added.

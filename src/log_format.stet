@@ -94,7 +94,7 @@ pub fn decode(file: [u8]) -> HeatLog fails Unreadable {
   directory_size = Size.of(file.load_le64(directory_size_at)) else fail :bad_directory
   if directory_size > body.size { fail :bad_directory }
 
-  var log = HeatLog {}, directory = cursor.new(body[..directory_size])
+  var log = HeatLog.new(), directory = cursor.new(body[..directory_size])
   var records = body[directory_size..]
   while not directory.is_at_end() {
     invariant body.size == directory_size + 2 * log.reading_count() + records.size
@@ -103,7 +103,8 @@ pub fn decode(file: [u8]) -> HeatLog fails Unreadable {
     if log.segments.has(name) { fail :bad_directory }
     if count > records.size / 2 { fail :wrong_count }
     packed = packing.read_all(records[..2 * count]) else fail :bad_record
-    log.segments[name] = Segment.of_runs(runs, packed) else fail :bad_directory
+    tray = Segment.of_runs(runs, packed) else fail :bad_directory
+    log.insert(name, tray)
     records = records[2 * count..]
   }
 

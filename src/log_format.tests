@@ -33,10 +33,10 @@ test "the format, worked by hand" {
     tray.add(Reading { time: timestamp.earliest + seconds, packed, limit: 5 })
   }
 
-  var log = HeatLog {}
-  log.segments["a"] = tray
+  var log = HeatLog.new()
+  log.insert("a", tray)
   expect encode(log) == file_of(4, entry, four_records)
-  expect encode(HeatLog {}) == file_of(0, [], [])
+  expect encode(HeatLog.new()) == file_of(0, [], [])
 }
 
 test "decoding undoes encoding" (readings: List<Sample>) {

@@ -35,14 +35,14 @@ fn pack(log_file: cli.File, files: [cli.FileOrDash]) {
     }
   }
 
-  var run = HeatLog {}
+  var run = HeatLog.new()
   if files.is_empty() { read_rows(edit run, io.stdin()) }
   for file in files { read_file(edit run, file) }
 
   // The file is replaced in one step, so its header and its records can never disagree.
   var total = 0
   io.update(log_file.path(), contents => {
-    var log = if contents is some(bytes) { decode(log_file, bytes) } else { HeatLog {} }
+    var log = if contents is some(bytes) { decode(log_file, bytes) } else { HeatLog.new() }
     log.append(run) catch overlap { fail Refused { message: "{log_file}: {describe(overlap)}" } }
     total = log.record_count()
     log_format.encode(log)

@@ -1,7 +1,7 @@
 import ./rows
 
 fn report_of(lines: [Str]) -> Text {
-  var log = HeatLog {}
+  var log = HeatLog.new()
   for line in lines { rows.add_line(edit log, line) }
   text(log)
 }

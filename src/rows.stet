@@ -1,8 +1,8 @@
 // Readings as rows of CSV, with the columns time, segment, temperature and limit.
 import csv
-import ./heat_log { HeatLog, Name, Overlap }
+import ./heat_log { BadName, HeatLog, Overlap }
 import ./packing
-import ./segment { Reading, Segment }
+import ./segment { Reading }
 import ./temperature { Bounds }
 import ./timestamp { Seconds }
 
@@ -48,14 +48,7 @@ fn add_cells(edit log: HeatLog, cells: [Str; 4]) fails BadRow | Overlap {
 
   measured = temperature.parse(measured_text) else fail BadRow.bad_temperature
   limit = temperature.parse(limit_text) else fail BadRow.bad_limit
-  reading = reading_of(time, measured, limit)
-  edit tray = log.segments.get_or_insert_by(name, () => new_segment(name))
-  tray.add(reading) catch cause { fail Overlap { name, cause } }
-}
-
-fn new_segment(name: Str) -> Segment {
-  if Name.of(name) is none { fail BadRow.bad_name }
-  Segment.new()
+  log.add(name, reading_of(time, measured, limit)) catch BadName(_) { fail BadRow.bad_name }
 }
 
 // The temperature is rounded up and the limit down, so that neither can hide an excursion.

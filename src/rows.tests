@@ -2,7 +2,7 @@ import ./samples { Sample }
 import ./temperature { ticks_per_degree }
 
 fn log_of(lines: [Str]) -> HeatLog {
-  var log = HeatLog {}
+  var log = HeatLog.new()
   for line in lines { add_line(edit log, line) }
   log
 }
@@ -26,7 +26,7 @@ test "a quoted name may have a comma or a quote" {
 
 test "blank lines and column names are skipped, but only in the right order" {
   expect log_of(["", " ", "time,segment,temperature,limit", `"Time",Segment,Temperature,LIMIT`])
-    == HeatLog {}
+    == HeatLog.new()
   expect log_of(["time,segment,limit,temperature"]) fails BadRow(:bad_time)
 }
 
@@ -37,7 +37,7 @@ test "a reading that's over by less than a tick is still over" {
 }
 
 test "each kind of bad row" {
-  var log = HeatLog {}
+  var log = HeatLog.new()
   expect add_line(edit log, [0xff]) fails BadRow(:not_utf8)
   expect log_of([`1970-01-01T00:00:00Z,"a,1,2`]) fails BadRow(:bad_quotes)
   expect log_of(["1970-01-01T00:00:00Z,a,1"]) fails BadRow(:wrong_cells)

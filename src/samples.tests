@@ -1,7 +1,7 @@
 // Builds logs for the tests.
 import ./heat_log { HeatLog }
 import ./packing
-import ./segment { Reading, Segment }
+import ./segment { Reading }
 import ./temperature { Temperature }
 
 // There are only a few of each, so that readings often share a segment, a gap or a limit.
@@ -23,11 +23,11 @@ pub data Sample { tray: Tray, gap: Gap, measured: Temperature, limit: Limit }
 
 // Each sample is taken its gap after the one before, and the first its gap after `start`.
 pub fn log_of(samples: [Sample], start: Int = 0) -> HeatLog {
-  var log = HeatLog {}, time = start
+  var log = HeatLog.new(), time = start
   for sample in samples {
     time += sample.gap.seconds
     reading = Reading { time, packed: packing.round_up(sample.measured), limit: sample.limit.ticks }
-    log.segments.get_or_insert(sample.tray.name, Segment.new()).add(reading)
+    log.add(sample.tray.name, reading)
   }
 
   log
