@@ -1,6 +1,7 @@
 // Readings as rows of CSV, with the columns time, segment, temperature and limit.
 import csv
 import ./heat_log { BadName, HeatLog, Overlap }
+import ./meaning
 import ./packing
 import ./segment { Reading }
 import ./temperature { Bounds }
@@ -20,11 +21,25 @@ pub table BadRow  | message: Str {
 
 // Packs the line's reading into the log. A blank line or a row of column names adds nothing.
 pub fn add_line(edit log: HeatLog, line: [u8]) fails BadRow | Overlap {
+  // A row is accepted unless its name is bad or it's out of order, and is then in the log.
+  claim if meaning.row_in(line) is some(row) {
+    succeeds == row.can_follow(old log) and if succeeds { row.was_added(old log, log) }
+  }
+
+  // Any other line is refused, unless it's blank or has the column names.
+  claim if succeeds and meaning.row_in(line) is none {
+    identical(log, old log)
+      and (meaning.are_column_names(meaning.cells_in(line))
+        or (line.utf8() is some(blank) and blank.is_blank()))
+  }
+
   text = line.utf8() else fail BadRow.not_utf8
   if text.has('"') {
     rows = csv.rows(text, ',') catch _ { fail BadRow.bad_quotes }
     [[time, name, measured, limit]] = rows else fail BadRow.wrong_cells
-    return add_cells(edit log, [time.trim(), name.trim(), measured.trim(), limit.trim()])
+    cells = [time.trim(), name.trim(), measured.trim(), limit.trim()]
+    prove meaning.cells_in(line) == bytes_of(cells)
+    return add_cells(edit log, cells)
   }
 
   // Loggers seldom quote, and a line without quotes can be split with no copying.
@@ -33,27 +48,64 @@ pub fn add_line(edit log: HeatLog, line: [u8]) fails BadRow | Overlap {
     fail BadRow.wrong_cells
   }
 
+  proof parts_after_cut(text)
+  proof parts_after_cut(after_time)
   (name, some(after_name)) = after_time.cut(',') else fail BadRow.wrong_cells
+  proof parts_after_cut(after_name)
   (measured, some(limit)) = after_name.cut(',') else fail BadRow.wrong_cells
+  proof parts_after_cut(limit)
   if limit.has(',') { fail BadRow.wrong_cells }
-  add_cells(edit log, [time.trim(), name.trim(), measured.trim(), limit.trim()])
+  cells = [time.trim(), name.trim(), measured.trim(), limit.trim()]
+  prove meaning.cells_in(line) == bytes_of(cells)
+  add_cells(edit log, cells)
+}
+
+proof fn parts_after_cut(text: [u8]) {
+  claim if text.cut(',') is (first, some(rest)) { text.parts(',') == [first] + rest.parts(',') }
+  claim text.has(',') == (text.parts(',').size > 1)
+  claim if not text.has(',') { text.parts(',') == [text] }
 }
 
 fn add_cells(edit log: HeatLog, cells: [Str; 4]) fails BadRow | Overlap {
+  spec spelled = bytes_of(cells)
+  claim if meaning.row_of(spelled) is some(row) {
+    succeeds == row.can_follow(old log) and if succeeds { row.was_added(old log, log) }
+  }
+
+  claim if succeeds and meaning.row_of(spelled) is none {
+    identical(log, old log) and meaning.are_column_names(spelled)
+  }
+
   [time_text, name, measured_text, limit_text] = cells
   time = timestamp.parse(time_text) else {
-    if every i in 0..4 { cells[i].equals_no_case_ascii(columns[i]) } { return }
+    if every i in 0..4 { cells[i].equals_no_case_ascii(columns[i]) } {
+      prove cells[1].equals_no_case_ascii(columns[1])
+        and cells[2].equals_no_case_ascii(columns[2])
+        and cells[3].equals_no_case_ascii(columns[3])
+      return
+    }
+
     fail BadRow.bad_time
   }
 
   measured = temperature.parse(measured_text) else fail BadRow.bad_temperature
   limit = temperature.parse(limit_text) else fail BadRow.bad_limit
-  log.add(name, reading_of(time, measured, limit)) catch BadName(_) { fail BadRow.bad_name }
+  reading = reading_of(time, measured, limit)
+  prove meaning.row_of(spelled) is some(row) and row.name == name and row.is_packed_as(reading)
+  log.add(name, reading) catch BadName(_) { fail BadRow.bad_name }
+  prove log.history(name) == (old log).history(name) + [reading]
+}
+
+spec fn bytes_of(cells: [Str; 4]) -> List<List<u8>> {
+  [cells[0].bytes, cells[1].bytes, cells[2].bytes, cells[3].bytes]
 }
 
 // The temperature is rounded up and the limit down, so that neither can hide an excursion.
 fn reading_of(time: Seconds, measured: Bounds, limit: Bounds) -> Reading {
-  claim packing.decode(result.packed) >= measured.above and result.limit <= limit.below
+  claim packing.decode(result.packed) >= measured.above and result.limit == limit.below
+  claim if packing.step_down(result.packed) is some(lower) {
+    packing.decode(lower) < measured.above
+  }
 
   Reading { time, packed: packing.round_up(measured.above), limit: limit.below }
 }

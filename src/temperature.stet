@@ -35,6 +35,8 @@ pub spec fn exact_value(text: [u8]) -> Number? {
   Number { units: sign * (value_of_digits(whole, 10) * scale + number_of(fraction)), scale }
 }
 
+pub spec fn Number.is_in_range(self) -> Bool { @units.abs() <= 65_504 * @scale }
+
 pub spec fn Number.is_above(self, other: Number) -> Bool {
   @units * other.scale > other.units * @scale
 }
@@ -58,9 +60,7 @@ pub spec fn Bounds.enclose(self, number: Number) -> Bool {
 // Reads a number such as -3.25, with any number of places. Returns none if the text is anything
 // else, or is beyond the range of a 16-bit float.
 pub fn parse(text: [u8]) -> Bounds? {
-  claim (result is not none)
-    == (exact_value(text) is some(number)
-      and -65_504 * number.scale <= number.units <= 65_504 * number.scale)
+  claim (result is not none) == (exact_value(text) is some(number) and number.is_in_range())
   claim if result is some(bounds) { exact_value(text) is some(number) and bounds.enclose(number) }
 
   is_negative = text.first() == '-'

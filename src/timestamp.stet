@@ -10,6 +10,11 @@ pub type Seconds = Int where earliest <= it <= latest
 
 // Reads an RFC 3339 time with any offset, and drops any fraction of a second.
 pub fn parse(text: [u8]) -> Seconds? {
+  claim (result is not none) == time.is_valid_timestamp(text)
+  claim if result is some(seconds) {
+    time.parsed_timestamp(text) is some(parts) and seconds == parts.0
+  }
+
   moment = try time.parse(text)
   moment.ms().floor_div(1000)
 }

@@ -1,0 +1,67 @@
+// What a line of CSV says, and what it takes for a log to hold it. This is only for claims, and it
+// shares no code with the reader in rows.stet.
+import csv
+import system
+import time
+import ./heat_log { HeatLog, Name }
+import ./packing
+import ./segment { Reading }
+import ./temperature { Number }
+
+// A row just as it was written, before any rounding.
+pub spec data Row { time: Int, name: Text, measured: Number, limit: Number }
+
+// The line's cells, without the spaces around them. A line that isn't valid CSV has none.
+pub spec fn cells_in(line: [u8]) -> List<List<u8>> {
+  if not is_utf8(line) { return [] }
+  if not line.has('"') { return line.parts(',').map(cell => cell.trim()) }
+  text = csv.without_bom(line, true)
+  rows = csv.table_of(text, ',')
+  if not csv.is_table(text, ',', system.no_limit) or rows.size != 1 { return [] }
+  rows[0].map(cell => cell.trim())
+}
+
+// The row that the cells spell, if they're a time, a name and two numbers in range.
+pub spec fn row_of(cells: [List<u8>]) -> Row? {
+  if cells.size != 4 or not time.is_valid_timestamp(cells[0]) { return none }
+  (seconds, _, _) = try time.parsed_timestamp(cells[0])
+  name = try cells[1].utf8()
+  measured = try temperature.exact_value(cells[2])
+  limit = try temperature.exact_value(cells[3])
+  if not (measured.is_in_range() and limit.is_in_range()) { return none }
+  Row { time: seconds, name, measured, limit }
+}
+
+pub spec fn row_in(line: [u8]) -> Row? { row_of(cells_in(line)) }
+
+pub spec fn are_column_names(cells: [List<u8>]) -> Bool {
+  cells.size == 4
+    and cells[0].equals_no_case_ascii("time")
+    and cells[1].equals_no_case_ascii("segment")
+    and cells[2].equals_no_case_ascii("temperature")
+    and cells[3].equals_no_case_ascii("limit")
+}
+
+// Whether the reading has the row's time, the first 16-bit float at or above its temperature, and
+// the last tick at or below its limit.
+pub spec fn Row.is_packed_as(self, reading: Reading) -> Bool {
+  reading.time == @time
+    and @measured.is_at_most(packing.decode(reading.packed))
+    and (if packing.step_down(reading.packed) is some(lower) {
+      not @measured.is_at_most(packing.decode(lower))
+    })
+    and @limit.is_at_least(reading.limit)
+    and not @limit.is_at_least(reading.limit + 1)
+}
+
+// Whether the row's segment may have that name, and has no reading at or after the row's time.
+pub spec fn Row.can_follow(self, log: HeatLog) -> Bool {
+  Name.of(@name) is not none and every earlier in log.history(@name) { earlier.time < @time }
+}
+
+// Whether `after` is `before` with this row packed into it, and no other change.
+pub spec fn Row.was_added(self, before: HeatLog, after: HeatLog) -> Bool {
+  after.history(@name).last() is some(reading)
+    and @is_packed_as(reading)
+    and after.is_after_adding(before, @name, reading)
+}
