@@ -15,6 +15,8 @@
 //   varint     its limit in ticks, zigzag-encoded. The limit before a segment's first run is 0
 //
 // A segment's first gap is counted from one second before the year 0.
+part log_layout
+
 import crc
 import cursor { Cursor }
 import leb128
@@ -48,10 +50,9 @@ spec fn has_records(file: [u8], count: Int) -> Bool {
 
 pub fn encode(log: HeatLog) -> List<u8> {
   claim has_records(result, log.reading_count())
+  claim is_file_of(result, log)
 
-  var directory = List<u8>()
-  for name, each in log.segments { put_entry(edit directory, name, each) }
-
+  directory = directory_of(log)
   record_count = log.record_count()
   var file = List<u8>()
   file.reserve(header_size + directory.size + 2 * record_count + checksum_size)
@@ -65,25 +66,51 @@ pub fn encode(log: HeatLog) -> List<u8> {
   file
 }
 
+fn directory_of(log: HeatLog) -> List<u8> {
+  claim result == directory_bytes(log.segments.entry_list())
+
+  var directory = List<u8>()
+  for name, each in log.segments { put_entry(edit directory, name, each) }
+  directory
+}
+
 fn put_records(edit out: List<u8>, log: HeatLog) {
-  claim out.size == old out.size + 2 * log.reading_count() and out[..old out.size] == old out
+  claim out.size == old out.size + 2 * log.reading_count()
+  claim out == old out + records_bytes(log.segments.entry_list())
 
   for _, each in log.segments { packing.put_in_pairs(edit out, each.packed) }
 }
 
 fn put_entry(edit out: List<u8>, name: Str, entry: Segment) {
+  claim out == old out + entry_bytes(name, entry)
+
   cursor.put_length_prefixed(edit out, name)
   leb128.put(edit out, u64(entry.packed.size))
-  leb128.put(edit out, u64(entry.runs.size))
-  var limit = 0
-  for run in entry.runs {
-    has_limit = run.limit != limit
-    has_count = has_limit or run.count > 1
-    leb128.put(edit out, u64(2 * run.gap + Int(has_count)))
-    if has_count { leb128.put(edit out, u64(2 * run.count + Int(has_limit))) }
-    if has_limit { leb128.put_zigzag(edit out, run.limit) }
+  put_runs(edit out, entry.runs)
+}
+
+fn put_runs(edit out: List<u8>, runs: [Run]) {
+  claim out == old out + leb128.encoding(runs.size) + runs_bytes(runs)
+
+  leb128.put(edit out, u64(runs.size))
+  var limit: Temperature = 0
+  for at, run in runs {
+    invariant limit == last_limit(runs[..at])
+    invariant out == old out + leb128.encoding(runs.size) + runs_bytes(runs[..at])
+
+    put_run(edit out, run, limit)
     limit = run.limit
   }
+}
+
+fn put_run(edit out: List<u8>, run: Run, limit_before: Temperature) {
+  claim out == old out + run_bytes(run, limit_before)
+
+  has_limit = run.limit != limit_before
+  has_count = has_limit or run.count > 1
+  leb128.put(edit out, u64(2 * run.gap + Int(has_count)))
+  if has_count { leb128.put(edit out, u64(2 * run.count + Int(has_limit))) }
+  if has_limit { leb128.put_zigzag(edit out, run.limit) }
 }
 
 pub fn decode(file: [u8]) -> HeatLog fails Unreadable {

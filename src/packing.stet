@@ -45,6 +45,15 @@ pub fn step_down(packed: Packed) -> Packed? {
   Packed.of(F16.from_bits(if bits < sign_bit { bits - 1 } else { bits + 1 }))
 }
 
+// The records of these readings, which are two bytes each, low byte first.
+pub spec fn records_of(readings: [Packed]) -> List<u8> {
+  claim result.size == 2 * readings.size
+  claim every i, reading in readings { result[2 * i] + 256 * result[2 * i + 1] == reading.bits() }
+
+  last = readings.last() else return []
+  records_of(readings[..readings.size - 1]) + [u8(last.bits() % 256), u8(last.bits() / 256)]
+}
+
 // Appends two bytes for each reading, low byte first. This is the plain version of `put_in_pairs`.
 pub fn put_one_by_one(edit out: List<u8>, readings: [Packed]) {
   for reading in readings { out.put_le16(reading.bits()) }
@@ -53,12 +62,12 @@ pub fn put_one_by_one(edit out: List<u8>, readings: [Packed]) {
 // Writes two readings with each 32-bit store.
 pub fn put_in_pairs(edit out: List<u8>, readings: [Packed]) {
   claim same as put_one_by_one
-  claim out.size == old out.size + 2 * readings.size and out[..old out.size] == old out
+  claim out == old out + records_of(readings)
 
   var at: Size = 0
   while at + 1 < readings.size {
     invariant out == put_one_by_one.after(at).out
-    invariant out.size == old out.size + 2 * at and out[..old out.size] == old out
+    invariant out == old out + records_of(readings[..at])
 
     out.put_le32(F16Pair.of(readings[at], readings[at + 1]).bits())
     at += 2

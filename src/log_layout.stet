@@ -1,0 +1,59 @@
+// The bytes of each part of a log's file, for claims. A part's writer claims to append them.
+part of log_format
+
+// Whether the file is the one that stands for the log.
+pub spec fn is_file_of(file: [u8], log: HeatLog) -> Bool {
+  directory = directory_bytes(log.segments.entry_list())
+  is_sealed(file)
+    and file.load_le64(record_count_at) == log.reading_count()
+    and file.load_le64(directory_size_at) == directory.size
+    and file[header_size..file.size - checksum_size]
+      == directory + records_bytes(log.segments.entry_list())
+}
+
+// Whether the file starts as a log of this version does, and ends with the checksum of the rest.
+spec fn is_sealed(file: [u8]) -> Bool {
+  file.size >= 24
+    and file[..4] == ['T', 'H', 'L', 1]
+    and file.load_le32(file.size - 4) == crc.crc32c_of(0, file[..file.size - 4])
+}
+
+spec fn records_bytes(entries: [MapEntry<Text, Segment>]) -> List<u8> {
+  entries.flat_map(entry => packing.records_of(entry.value.packed))
+}
+
+spec fn directory_bytes(entries: [MapEntry<Text, Segment>]) -> List<u8> {
+  entries.flat_map(entry => entry_bytes(entry.key, entry.value))
+}
+
+spec fn entry_bytes(name: Str, tray: Segment) -> List<u8> {
+  leb128.encoding(name.size)
+    + name.bytes
+    + leb128.encoding(tray.packed.size)
+    + leb128.encoding(tray.runs.size)
+    + runs_bytes(tray.runs)
+}
+
+spec fn runs_bytes(runs: [Run]) -> List<u8> {
+  last = runs.last() else return []
+  before = runs[..runs.size - 1]
+  runs_bytes(before) + run_bytes(last, last_limit(before))
+}
+
+spec fn last_limit(runs: [Run]) -> Temperature { runs.last()?.limit else 0 }
+
+spec fn run_bytes(run: Run, limit_before: Temperature) -> List<u8> {
+  if run.limit != limit_before {
+    flagged_bytes(run.gap, true)
+      + flagged_bytes(run.count, true)
+      + leb128.encoding(Int(leb128.zigzag(run.limit)))
+  } else if run.count > 1 {
+    flagged_bytes(run.gap, true) + flagged_bytes(run.count, false)
+  } else {
+    flagged_bytes(run.gap, false)
+  }
+}
+
+spec fn flagged_bytes(number: Span, flag: Bool) -> List<u8> {
+  leb128.encoding(2 * number + Int(flag))
+}
