@@ -20,6 +20,8 @@ pub spec fn HeatLog.reading_count(self) -> Int { @segments.values().sum(each => 
 
 pub fn HeatLog.new() -> HeatLog { HeatLog {} }
 
+pub spec fn HeatLog.entries(self) -> [MapEntry<Text, Segment>] { @segments.entry_list() }
+
 // The readings of the segment `name`, oldest first. It has none if it isn't in the log.
 pub spec fn HeatLog.history(self, name: Text) -> [Reading] {
   if @segments.get(name) is some(tray) { tray.history() } else { [] }

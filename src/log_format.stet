@@ -67,7 +67,7 @@ pub fn encode(log: HeatLog) -> List<u8> {
 }
 
 fn directory_of(log: HeatLog) -> List<u8> {
-  claim result == directory_bytes(log.segments.entry_list())
+  claim result == directory_bytes(log.entries())
 
   var directory = List<u8>()
   for name, each in log.segments { put_entry(edit directory, name, each) }
@@ -76,7 +76,7 @@ fn directory_of(log: HeatLog) -> List<u8> {
 
 fn put_records(edit out: List<u8>, log: HeatLog) {
   claim out.size == old out.size + 2 * log.reading_count()
-  claim out == old out + records_bytes(log.segments.entry_list())
+  claim out == old out + records_bytes(log.entries())
 
   for _, each in log.segments { packing.put_in_pairs(edit out, each.packed) }
 }
@@ -114,17 +114,69 @@ fn put_run(edit out: List<u8>, run: Run, limit_before: Temperature) {
 }
 
 pub fn decode(file: [u8]) -> HeatLog fails Unreadable {
-  claim if succeeds { has_records(file, result.reading_count()) }
+  claim if succeeds {
+    is_sealed(file) and has_records(file, result.reading_count())
+  }
+
+  // A log's file is always accepted, and gives back that log.
+  claim every written: HeatLog {
+    if is_file_of(file, written) { succeeds and result.entries() == written.entries() }
+  }
 
   check_envelope(file)
   body = file[header_size..file.size - checksum_size]
   directory_size = Size.of(file.load_le64(directory_size_at)) else fail :bad_directory
   if directory_size > body.size { fail :bad_directory }
 
-  var log = HeatLog.new(), directory = cursor.new(body[..directory_size])
-  var records = body[directory_size..]
+  log = read_segments(body[..directory_size], body[directory_size..])
+  if file.load_le64(record_count_at) != u64(log.record_count()) { fail :wrong_count }
+  log
+}
+
+// Checks the signature, the version and the checksum.
+fn check_envelope(file: [u8]) fails Unreadable {
+  claim succeeds == is_sealed(file)
+
+  if not file.starts_with(signature) { fail :not_a_log }
+  if file.get(signature.size) is some(found) and found != version { fail :unknown_version }
+  end = file.size - checksum_size
+  if end < header_size or file.load_le32(end) != crc.crc32c(0, file[..end]) { fail :bad_checksum }
+}
+
+fn read_segments(all_entries: [u8], all_records: [u8]) -> HeatLog fails Unreadable {
+  claim if succeeds { all_records.size == 2 * result.reading_count() }
+  claim every written: HeatLog {
+    if are_parts_of(all_entries, all_records, written.entries()) {
+      succeeds and result.entries() == written.entries()
+    }
+  }
+
+  var log = HeatLog.new(), directory = cursor.new(all_entries), records = all_records
   while not directory.is_at_end() {
-    invariant body.size == directory_size + 2 * log.reading_count() + records.size
+    invariant all_records.size == 2 * log.reading_count() + records.size
+    invariant every written: HeatLog {
+      if are_parts_of(all_entries, all_records, written.entries()) {
+        log.segments.size <= written.segments.size
+          and log.entries() == written.entries()[..log.segments.size]
+          and are_parts_of(directory.rest, records, written.entries()[log.segments.size..])
+      }
+    }
+
+    prove every written: HeatLog {
+      if are_parts_of(all_entries, all_records, written.entries()) {
+        written.entries().get(log.segments.size) is some(next)
+          and Name.of(next.key) is not none
+          and not log.segments.has(next.key)
+          and directory.rest
+            == entry_bytes(next.key, next.value)
+              + directory_bytes(written.entries()[log.segments.size + 1..])
+          and records
+            == packing.records_of(next.value.packed)
+              + records_bytes(written.entries()[log.segments.size + 1..])
+      }
+    } by {
+      first_segment(written.entries()[log.segments.size..])
+    }
 
     (name, count, runs) = read_entry(edit directory) catch _ { fail :bad_directory }
     if log.segments.has(name) { fail :bad_directory }
@@ -135,46 +187,98 @@ pub fn decode(file: [u8]) -> HeatLog fails Unreadable {
     records = records[2 * count..]
   }
 
-  if not records.is_empty() or file.load_le64(record_count_at) != u64(log.record_count()) {
-    fail :wrong_count
-  }
-
+  if not records.is_empty() { fail :wrong_count }
   log
-}
-
-// Checks the signature, the version and the checksum.
-fn check_envelope(file: [u8]) fails Unreadable {
-  claim if succeeds { file.size >= header_size + checksum_size }
-
-  if not file.starts_with(signature) { fail :not_a_log }
-  if file.get(signature.size) is some(found) and found != version { fail :unknown_version }
-  end = file.size - checksum_size
-  if end < header_size or file.load_le32(end) != crc.crc32c(0, file[..end]) { fail :bad_checksum }
 }
 
 // Returns a segment's name, its number of records and its runs.
 fn read_entry(edit directory: Cursor) -> (Name, Size, List<Run>) {
+  claim every name: Name {
+    every tray: Segment {
+      if (old directory.rest).starts_with(entry_bytes(name, tray)) {
+        succeeds
+          and result.0 == name
+          and result.1 == tray.packed.size
+          and result.2 == tray.runs
+          and old directory.rest == entry_bytes(name, tray) + directory.rest
+      }
+    }
+  }
+
   text = directory.length_prefixed().utf8() else fail Unreadable.bad_directory
   name = Name.of(text) else fail Unreadable.bad_directory
   record_count = directory.varint_size()
-  run_count = directory.varint_size()
+  (name, record_count, read_runs(edit directory))
+}
 
-  var runs = List<Run>(), limit: Temperature = 0
-  for _ in 0..run_count {
-    (gap, has_count) = read_flagged(edit directory)
-    (count, has_limit) = if has_count { read_flagged(edit directory) } else { (1, false) }
-    if has_limit {
-      limit = Temperature.of(directory.zigzag_varint()) else fail Unreadable.bad_directory
+fn read_runs(edit directory: Cursor) -> List<Run> {
+  claim every written: List<Run> {
+    if (old directory.rest).starts_with(leb128.encoding(written.size) + runs_bytes(written)) {
+      succeeds
+        and result == written
+        and old directory.rest
+          == leb128.encoding(written.size) + runs_bytes(written) + directory.rest
     }
-
-    runs.push(Run { gap, count, limit })
   }
 
-  (name, record_count, runs)
+  count = directory.varint_size()
+  var runs = List<Run>(), limit: Temperature = 0
+  for at in 0..count {
+    invariant limit == last_limit(runs)
+    invariant every written: List<Run> {
+      if (old directory.rest).starts_with(leb128.encoding(written.size) + runs_bytes(written)) {
+        count == written.size
+          and runs == written[..at]
+          and old directory.rest
+            == leb128.encoding(count) + runs_bytes(written[..at]) + directory.rest
+      }
+    }
+
+    prove every written: List<Run> {
+      if (old directory.rest).starts_with(leb128.encoding(written.size) + runs_bytes(written)) {
+        directory.rest.starts_with(run_bytes(written[at], limit))
+          and runs_bytes(written[..at + 1]) == runs_bytes(runs) + run_bytes(written[at], limit)
+      }
+    } by {
+      next_run(written, at)
+    }
+
+    run = read_run(edit directory, limit)
+    limit = run.limit
+    runs.push(run)
+  }
+
+  runs
+}
+
+fn read_run(edit directory: Cursor, limit_before: Temperature) -> Run {
+  claim every run: Run {
+    if (old directory.rest).starts_with(run_bytes(run, limit_before)) {
+      succeeds
+        and result == run
+        and old directory.rest == run_bytes(run, limit_before) + directory.rest
+    }
+  }
+
+  (gap, has_count) = read_flagged(edit directory)
+  (count, has_limit) = if has_count { read_flagged(edit directory) } else { (1, false) }
+  if not has_limit { return Run { gap, count, limit: limit_before } }
+  limit = Temperature.of(directory.zigzag_varint()) else fail Unreadable.bad_directory
+  Run { gap, count, limit }
 }
 
 // Reads a number that has a flag in its lowest bit.
 fn read_flagged(edit directory: Cursor) -> (Span, Bool) {
+  claim every number: Span {
+    every flag: Bool {
+      if (old directory.rest).starts_with(flagged_bytes(number, flag)) {
+        succeeds
+          and result == (number, flag)
+          and old directory.rest == flagged_bytes(number, flag) + directory.rest
+      }
+    }
+  }
+
   word = directory.varint()
   number = Span.of(word / 2) else fail Unreadable.bad_directory
   (number, word % 2 == 1)

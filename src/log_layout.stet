@@ -1,14 +1,14 @@
-// The bytes of each part of a log's file, for claims. A part's writer claims to append them.
+// The bytes of each part of a log's file, for claims. A part's writer claims to append them,
+// and its reader claims that if they come next, it gives that part back and moves past them.
 part of log_format
 
 // Whether the file is the one that stands for the log.
 pub spec fn is_file_of(file: [u8], log: HeatLog) -> Bool {
-  directory = directory_bytes(log.segments.entry_list())
+  directory = directory_bytes(log.entries())
   is_sealed(file)
     and file.load_le64(record_count_at) == log.reading_count()
     and file.load_le64(directory_size_at) == directory.size
-    and file[header_size..file.size - checksum_size]
-      == directory + records_bytes(log.segments.entry_list())
+    and file[header_size..file.size - checksum_size] == directory + records_bytes(log.entries())
 }
 
 // Whether the file starts as a log of this version does, and ends with the checksum of the rest.
@@ -16,6 +16,10 @@ spec fn is_sealed(file: [u8]) -> Bool {
   file.size >= 24
     and file[..4] == ['T', 'H', 'L', 1]
     and file.load_le32(file.size - 4) == crc.crc32c_of(0, file[..file.size - 4])
+}
+
+spec fn are_parts_of(directory: [u8], records: [u8], entries: [MapEntry<Text, Segment>]) -> Bool {
+  directory == directory_bytes(entries) and records == records_bytes(entries)
 }
 
 spec fn records_bytes(entries: [MapEntry<Text, Segment>]) -> List<u8> {
@@ -56,4 +60,28 @@ spec fn run_bytes(run: Run, limit_before: Temperature) -> List<u8> {
 
 spec fn flagged_bytes(number: Span, flag: Bool) -> List<u8> {
   leb128.encoding(2 * number + Int(flag))
+}
+
+// The bytes of the run at `at` come right after those of the runs before it.
+proof fn next_run(runs: [Run], at: Int) {
+  require 0 <= at < runs.size
+  claim runs_bytes(runs[..at + 1])
+    == runs_bytes(runs[..at]) + run_bytes(runs[at], last_limit(runs[..at]))
+  claim runs_bytes(runs).starts_with(runs_bytes(runs[..at + 1]))
+
+  prove runs[..at + 1][..at] == runs[..at]
+
+  if at + 1 < runs.size {
+    prove runs[..runs.size - 1][..at + 1] == runs[..at + 1]
+    next_run(runs[..runs.size - 1], at)
+  }
+}
+
+// The first segment's entry and records come before all the others'.
+proof fn first_segment(entries: [MapEntry<Text, Segment>]) {
+  require entries.size > 0
+  claim directory_bytes(entries)
+    == entry_bytes(entries[0].key, entries[0].value) + directory_bytes(entries[1..])
+  claim records_bytes(entries)
+    == packing.records_of(entries[0].value.packed) + records_bytes(entries[1..])
 }

@@ -79,7 +79,10 @@ pub fn put_in_pairs(edit out: List<u8>, readings: [Packed]) {
 // Reads what `put_in_pairs` wrote. Returns none if the bytes hold an infinity or a NaN.
 pub fn read_all(bytes: [u8]) -> List<Packed>? {
   require bytes.size % 2 == 0
-  claim if result is some(readings) { 2 * readings.size == bytes.size }
+  claim if result is some(readings) { records_of(readings) == bytes }
+  claim every written: List<Packed> {
+    if bytes == records_of(written) { result == written }
+  }
 
   var readings = List<Packed>()
   readings.reserve(bytes.size / 2)

@@ -54,11 +54,16 @@ pub fn Segment.new() -> Segment {
 // readings, and end by the year 9999.
 pub fn Segment.of_runs(take runs: List<Run>, take packed: List<Packed>) -> Segment? {
   claim if result is some(built) { built.runs == old runs and built.packed == old packed }
+  claim every whole: Segment {
+    if whole.runs == old runs and whole.packed == old packed { result == whole }
+  }
 
   var count = 0, last_time = origin
   for at, run in runs {
     invariant count == times_of(runs[..at]).size and last_time == end_of(runs[..at])
 
+    prove end_of(runs[..at + 1]) == last_time + run.gap * run.count
+    prove end_of(runs[..at + 1]) <= end_of(runs) by { ends_in_order(runs, at + 1) }
     length = try run.gap.checked_mul(run.count)
     if length > timestamp.latest - last_time { return none }
     last_time += length
@@ -178,3 +183,8 @@ pub spec fn limits_of(runs: [Run]) -> [Int] {
 
 // The time of the last reading that the runs stand for.
 spec fn end_of(runs: [Run]) -> Int { origin + runs.sum(run => run.gap * run.count) }
+
+proof fn ends_in_order(runs: [Run], count: Int) {
+  require 0 <= count <= runs.size
+  claim end_of(runs[..count]) <= end_of(runs)
+}
