@@ -24,12 +24,7 @@ pub fn find(readings: [Reading]) -> List<Excursion> {
   claim result.is_empty()
     == every reading in readings { packing.decode(reading.packed) <= reading.limit }
 
-  // No such reading is left out, or is hotter than the peak that's given for it.
-  claim every reading in readings {
-    if packing.decode(reading.packed) > reading.limit {
-      any excursion in result { covers(excursion, reading) }
-    }
-  }
+  claim account_for(result, readings)
 
   var found = List<Excursion>()
 
@@ -69,6 +64,17 @@ pub fn find(readings: [Reading]) -> List<Excursion> {
 
   found
 }
+
+// Whether no reading over its limit is left out, or is hotter than the peak that's given for it.
+pub spec fn account_for(found: [Excursion], readings: [Reading]) -> Bool {
+  every reading in readings {
+    if is_over(reading) {
+      any excursion in found { covers(excursion, reading) }
+    }
+  }
+}
+
+pub spec fn is_over(reading: Reading) -> Bool { packing.decode(reading.packed) > reading.limit }
 
 spec fn covers(excursion: Excursion, reading: Reading) -> Bool {
   excursion.start <= reading.time <= excursion.end

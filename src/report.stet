@@ -1,8 +1,7 @@
 // The report of the segments whose cable fill must be derated.
 import ./excursions { Excursion }
 import ./heat_log { HeatLog }
-import ./packing
-import ./segment { Segment }
+import ./segment { Reading, Segment }
 import ./temperature
 import ./timestamp
 
@@ -11,36 +10,70 @@ data Flagged { name: Str, excursions: List<Excursion> }
 // Returns the segments that went over their limits, in the order of their names.
 fn flagged_in(log: HeatLog) -> List<Flagged> {
   claim every name, each in log.segments {
-    if went_over(each) {
-      any flagged in result { flagged.name == name }
+    if went_over(each.history()) {
+      any flagged in result { flagged.is_about(name, each.history()) }
     }
   }
 
+  // No other segment is flagged, and none is flagged twice.
+  claim result.size == over_count(log.entries())
+
   var all = List<Flagged>()
+  spec var done = 0
   for name, each in log.segments {
+    invariant done == log.segments.size - _rest.size()
+      and all.size == over_count(log.entries()[..done])
+    invariant every other, tray in log.segments {
+      if not _rest.has(other) and went_over(tray.history()) {
+        any flagged in all { flagged.is_about(other, tray.history()) }
+      }
+    }
+
     found = excursions.find(each.readings())
     if not found.is_empty() { all.push(Flagged { name, excursions: found }) }
+    spec done += 1
   }
 
   all.sort_by(flagged => flagged.name)
   all
 }
 
-spec fn went_over(tray: Segment) -> Bool {
-  any i in 0..tray.packed.size {
-    packing.decode(tray.packed[i]) > segment.limits_of(tray.runs)[i]
+spec fn Flagged.is_about(self, name: Str, readings: [Reading]) -> Bool {
+  @name == name and excursions.account_for(@excursions, readings)
+}
+
+pub spec fn went_over(readings: [Reading]) -> Bool {
+  any reading in readings { excursions.is_over(reading) }
+}
+
+spec fn over_count(entries: [MapEntry<Text, Segment>]) -> Int {
+  entries.count(entry => went_over(entry.value.history()))
+}
+
+// Whether the page has a section under this name, with the excursions of these readings.
+pub spec fn flags(page: [u8], name: Str, readings: [Reading]) -> Bool {
+  any flagged: Flagged {
+    flagged.is_about(name, readings) and has_section(page, flagged)
   }
 }
 
 pub fn text(log: HeatLog) -> Text {
+  claim every name, each in log.segments {
+    if went_over(each.history()) { flags(result, name, each.history()) }
+  }
+
+  // The last line says how many segments went over.
+  claim result.ends_with(
+    decimal_with_commas(over_count(log.entries()))
+      + " of {log.segments.size.with_noun("segment", "segments")} to derate\n"
+  )
+
   all = flagged_in(log)
   var out = ""
-  for flagged in all {
-    count = flagged.excursions.size.with_noun("excursion", "excursions")
-    total = flagged.excursions.sum(excursion => excursion.end - excursion.start)
-    out.add("{flagged.name}: {count}, {duration_text(total)} in all\n")
-    for excursion in flagged.excursions { add_excursion(edit out, excursion) }
-    out.add("\n")
+  for at, flagged in all {
+    invariant every earlier in all[..at] { has_section(out, earlier) }
+
+    out.add(section(flagged))
   }
 
   segments = log.segments.size.with_noun("segment", "segments")
@@ -48,7 +81,26 @@ pub fn text(log: HeatLog) -> Text {
   out
 }
 
-fn add_excursion(edit out: Text, excursion: Excursion) {
+fn section(flagged: Flagged) -> Text {
+  claim result.starts_with("{flagged.name}: ")
+  claim every excursion in flagged.excursions { has_line(result, excursion) }
+
+  count = flagged.excursions.size.with_noun("excursion", "excursions")
+  total = flagged.excursions.sum(excursion => excursion.end - excursion.start)
+  var out = "{flagged.name}: {count}, {duration_text(total)} in all\n"
+  for at, excursion in flagged.excursions {
+    invariant out.starts_with("{flagged.name}: ")
+    invariant every earlier in flagged.excursions[..at] { has_line(out, earlier) }
+
+    out.add(excursion_line(excursion))
+  }
+
+  out.add("\n")
+  out
+}
+
+fn excursion_line(excursion: Excursion) -> Text {
+  var out = ""
   out.add("  {timestamp.text(excursion.start)} to {timestamp.text(excursion.end)}")
   out.add("  {duration_text(excursion.end - excursion.start)}")
   out.add("  peak {temperature.exact_text(excursion.peak)}")
@@ -59,9 +111,19 @@ fn add_excursion(edit out: Text, excursion: Excursion) {
     :limit_changed => " (until the limit changed)\n"
     :ongoing => " (still over at the last reading)\n"
   })
+
+  out
 }
 
 // Writes hours, minutes and seconds, as in 26:05:00.
 fn duration_text(seconds: Int) -> Text {
   "{seconds / 3600}:{(seconds / 60 % 60).zero_pad(2)}:{(seconds % 60).zero_pad(2)}"
+}
+
+spec fn has_section(page: [u8], flagged: Flagged) -> Bool {
+  section(flagged) returns _ and page.contains(section(flagged))
+}
+
+spec fn has_line(page: [u8], excursion: Excursion) -> Bool {
+  excursion_line(excursion) returns _ and page.contains(excursion_line(excursion))
 }
