@@ -22,7 +22,7 @@ pub fn find(readings: [Reading]) -> List<Excursion> {
 
   // A segment is flagged just when one of its packed readings is over its limit.
   claim result.is_empty()
-    == every reading in readings { packing.decode(reading.packed) <= reading.limit }
+    == every reading in readings { packing.value_of(reading.packed) <= reading.limit }
 
   claim account_for(result, readings)
 
@@ -35,7 +35,7 @@ pub fn find(readings: [Reading]) -> List<Excursion> {
     invariant if found.last() is some(last) { at > 0 and last.end <= readings[at - 1].time }
     invariant every excursion in found { excursion.start <= excursion.end }
     invariant every i in 0..at {
-      if packing.decode(readings[i].packed) > readings[i].limit {
+      if packing.value_of(readings[i].packed) > readings[i].limit {
         0 <= owners[i] < found.size and covers(found[owners[i]], readings[i])
       }
     }
@@ -74,12 +74,12 @@ pub spec fn account_for(found: [Excursion], readings: [Reading]) -> Bool {
   }
 }
 
-pub spec fn is_over(reading: Reading) -> Bool { packing.decode(reading.packed) > reading.limit }
+pub spec fn is_over(reading: Reading) -> Bool { packing.value_of(reading.packed) > reading.limit }
 
 spec fn covers(excursion: Excursion, reading: Reading) -> Bool {
   excursion.start <= reading.time <= excursion.end
     and excursion.limit == reading.limit
-    and excursion.peak >= packing.decode(reading.packed)
+    and excursion.peak >= packing.value_of(reading.packed)
 }
 
 // Whether readings that were all within the limit could have been rounded up to this peak.

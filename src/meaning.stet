@@ -46,9 +46,9 @@ pub spec fn are_column_names(cells: [List<u8>]) -> Bool {
 // the last tick at or below its limit.
 pub spec fn Row.is_packed_as(self, reading: Reading) -> Bool {
   reading.time == @time
-    and @measured.is_at_most(packing.decode(reading.packed))
+    and @measured.is_at_most(packing.value_of(reading.packed))
     and (if packing.step_down(reading.packed) is some(lower) {
-      not @measured.is_at_most(packing.decode(lower))
+      not @measured.is_at_most(packing.value_of(lower))
     })
     and @limit.is_at_least(reading.limit)
     and not @limit.is_at_least(reading.limit + 1)

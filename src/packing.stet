@@ -11,8 +11,8 @@ pub type Packed = F16 where (it.bits() & ~sign_bit) <= largest_size
 // Returns the lowest 16-bit float that isn't below the temperature.
 pub fn round_up(temperature: Temperature) -> Packed {
   // It never decodes to less than the temperature, and the float one step down does.
-  claim decode(result) >= temperature
-  claim if step_down(result) is some(lower) { decode(lower) < temperature }
+  claim value_of(result) >= temperature
+  claim if step_down(result) is some(lower) { value_of(lower) < temperature }
 
   // This guess is the answer or is one step short of it. The loops don't rely on that, so
   // neither do the claims.
@@ -27,8 +27,17 @@ pub fn round_up(temperature: Temperature) -> Packed {
 
 // Returns the float's exact value.
 pub fn decode(packed: Packed) -> Temperature {
+  claim result == value_of(packed)
+
+  to_ticks(packed) else panic("a finite 16-bit float is a temperature")
+}
+
+// What `decode` returns, for claims, which can't rely on a call that might panic. The prover can't
+// follow `half`'s conversion, so a test checks it on every float, and shows that it's never none.
+pub spec fn value_of(packed: Packed) -> Int { to_ticks(packed) else 0 }
+
+fn to_ticks(packed: Packed) -> Temperature? {
   (F64(packed.to_f32()) * F64(ticks_per_degree)).to_int(-max_ticks, max_ticks)
-    else panic("a finite 16-bit float is a temperature")
 }
 
 // Returns the next float above this one, or none for the largest.

@@ -102,9 +102,9 @@ spec fn bytes_of(cells: [Str; 4]) -> List<List<u8>> {
 
 // The temperature is rounded up and the limit down, so that neither can hide an excursion.
 fn reading_of(time: Seconds, measured: Bounds, limit: Bounds) -> Reading {
-  claim packing.decode(result.packed) >= measured.above and result.limit == limit.below
+  claim packing.value_of(result.packed) >= measured.above and result.limit == limit.below
   claim if packing.step_down(result.packed) is some(lower) {
-    packing.decode(lower) < measured.above
+    packing.value_of(lower) < measured.above
   }
 
   Reading { time, packed: packing.round_up(measured.above), limit: limit.below }
