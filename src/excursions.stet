@@ -18,12 +18,12 @@ pub data Excursion {
 }
 
 pub fn find(readings: [Reading]) -> List<Excursion> {
-  proved require every i in 1..readings.size { readings[i - 1].time < readings[i].time }
+  proved require every j in 0..readings.size {
+    every i in 0..j { readings[i].time < readings[j].time }
+  }
 
   // A segment is flagged just when one of its packed readings is over its limit.
-  claim result.is_empty()
-    == every reading in readings { packing.value_of(reading.packed) <= reading.limit }
-
+  claim result.is_empty() == every reading in readings { not is_over(reading) }
   claim account_for(result, readings)
 
   var found = List<Excursion>()
@@ -35,10 +35,14 @@ pub fn find(readings: [Reading]) -> List<Excursion> {
     invariant if found.last() is some(last) { at > 0 and last.end <= readings[at - 1].time }
     invariant every excursion in found { excursion.start <= excursion.end }
     invariant every i in 0..at {
-      if packing.value_of(readings[i].packed) > readings[i].limit {
+      if is_over(readings[i]) {
         0 <= owners[i] < found.size and covers(found[owners[i]], readings[i])
       }
     }
+
+    invariant every excursion in found { happened(excursion, readings[..at]) }
+    invariant are_in_order(found)
+    invariant every i in 1..found.size { found[i - 1].ending != :ongoing }
 
     Reading { time, limit, .. } = reading
     value = packing.decode(reading.packed)
@@ -65,13 +69,56 @@ pub fn find(readings: [Reading]) -> List<Excursion> {
   found
 }
 
-// Whether no reading over its limit is left out, or is hotter than the peak that's given for it.
+// Whether these are just the excursions of the readings.
 pub spec fn account_for(found: [Excursion], readings: [Reading]) -> Bool {
+  opaque
+
+  cover_all(found, readings)
+    and are_in_order(found)
+    and every excursion in found { happened(excursion, readings) }
+}
+
+// Whether no reading over its limit is left out, or is hotter than the peak that's given for it.
+spec fn cover_all(found: [Excursion], readings: [Reading]) -> Bool {
   every reading in readings {
     if is_over(reading) {
       any excursion in found { covers(excursion, reading) }
     }
   }
+}
+
+spec fn are_in_order(found: [Excursion]) -> Bool {
+  every i in 1..found.size {
+    found[i - 1].end <= found[i].start and found[i - 1].start < found[i].start
+  }
+}
+
+// Whether the excursion starts, peaks and ends at readings, and is over its limit until it ends.
+spec fn happened(excursion: Excursion, readings: [Reading]) -> Bool {
+  (any first in readings {
+    first.time == excursion.start and is_part_of(excursion, first)
+  })
+    and (any top in readings {
+      covers(excursion, top) and packing.value_of(top.packed) == excursion.peak
+    })
+    and (any at, last in readings {
+      last.time == excursion.end and ends(excursion, last, at == readings.size - 1)
+    })
+    and every reading in readings {
+      if excursion.start <= reading.time < excursion.end { is_part_of(excursion, reading) }
+    }
+}
+
+spec fn ends(excursion: Excursion, reading: Reading, is_last: Bool) -> Bool {
+  match excursion.ending {
+    :cooled => reading.limit == excursion.limit and not is_over(reading)
+    :limit_changed => reading.limit != excursion.limit
+    :ongoing => is_last and is_part_of(excursion, reading)
+  }
+}
+
+spec fn is_part_of(excursion: Excursion, reading: Reading) -> Bool {
+  is_over(reading) and covers(excursion, reading)
 }
 
 pub spec fn is_over(reading: Reading) -> Bool { packing.value_of(reading.packed) > reading.limit }
