@@ -67,12 +67,7 @@ pub fn HeatLog.insert(edit self, name: Name, take tray: Segment) {
 
 // Adds the readings of a later run. If it fails, some may have been added.
 pub fn HeatLog.append(edit self, later: HeatLog) {
-  // Every segment keeps all that it had, and gets all of the run's readings and nothing else.
-  claim if succeeds {
-    every name: Text {
-      @history(name) == (old self).history(name) + later.history(name)
-    }
-  }
+  claim if succeeds { @is_after_appending(old self, later) }
 
   // A run is refused just when one of its readings isn't later than one that its segment had.
   claim succeeds == every name, added in later.segments {
@@ -92,4 +87,14 @@ pub fn HeatLog.append(edit self, later: HeatLog) {
     edit kept = @segments.get_or_insert(name, Segment.new())
     kept.append(added) catch cause { fail Overlap { name, cause } }
   }
+}
+
+// Whether every segment has all that it had before, then all of the run's readings, and no others.
+pub spec fn HeatLog.is_after_appending(self, before: HeatLog, run: HeatLog) -> Bool {
+  every name: Text { @history(name) == before.history(name) + run.history(name) }
+}
+
+// Whether every segment still starts with all that it had before.
+pub spec fn HeatLog.extends(self, before: HeatLog) -> Bool {
+  every name: Text { before.history(name).is_prefix_of(@history(name)) }
 }

@@ -5,6 +5,7 @@ import io
 import system
 import ./heat_log { HeatLog, Overlap }
 import ./log_format
+import ./meaning
 import ./report
 import ./rows
 import ./timestamp
@@ -29,37 +30,74 @@ type Refused { message: Text }
 // doesn't hold up other runs.
 fn pack(log_file: cli.File, files: [cli.FileOrDash]) {
   // The log is only saved once every file has been opened and its rows have been read.
-  claim before io.update(_, _, _, _) {
+  claim before save(_, _) {
     read_rows.calls.size == max(files.size, 1) and read_rows never failed and every file in files {
-      any read_file(_, named) returned _ { named == file }
+      any io.reader_or_stdin(path) returned _ { path == file.path() }
     }
   }
 
-  var run = HeatLog.new()
-  if files.is_empty() { read_rows(edit run, io.stdin()) }
-  for file in files { read_file(edit run, file) }
+  // What's saved has the row on every line that was read.
+  claim before save(saved_to, saved) { saved_to == log_file and has_lines_read(saved) }
+  claim if succeeds { save returned _ }
 
-  // The file is replaced in one step, so its header and its records can never disagree.
+  var run = HeatLog.new()
+  if files.is_empty() { _ = read_rows(edit run, io.stdin()) }
+  for file in files {
+    invariant has_lines_read(run)
+
+    _ = read_rows(edit run, io.reader_or_stdin(file.path()))
+  }
+
+  total = save(log_file, run)
+  added = run.record_count().with_noun("reading", "readings")
+  Console.print("packed {added}, and the log has {total.with_commas()}")
+}
+
+// Adds the run to the log's file, and returns how many readings that has now. The file is replaced
+// in one step, so its header and its records can never disagree.
+fn save(log_file: cli.File, run: HeatLog) -> Size {
+  claim if succeeds {
+    any io.update(path, _, _, _) returned _ { path == log_file.path() }
+  }
+
   var total = 0
   io.update(log_file.path(), contents => {
+    // The new file holds all that the old one did, and then the whole run.
+    claim if succeeds {
+      any now: HeatLog {
+        log_format.is_file_of(result, now) and match contents {
+          none => every name: Text { now.history(name) == run.history(name) }
+          some(bytes) => every had: HeatLog {
+            if log_format.is_file_of(bytes, had) { now.is_after_appending(had, run) }
+          }
+        }
+      }
+    }
+
     var log = if contents is some(bytes) { decode(log_file, bytes) } else { HeatLog.new() }
     log.append(run) catch overlap { fail Refused { message: "{log_file}: {describe(overlap)}" } }
     total = log.record_count()
     log_format.encode(log)
   })
 
-  added = run.record_count().with_noun("reading", "readings")
-  Console.print("packed {added}, and the log has {total.with_commas()}")
+  total
 }
 
-fn read_file(edit run: HeatLog, file: cli.FileOrDash) {
-  read_rows(edit run, io.reader_or_stdin(file.path()))
-}
+// The lines that an input had. They're only for claims, and take no memory.
+type Lines = ProofOnly<List<List<u8>>>
 
-fn read_rows(edit run: HeatLog, take input: io.Reader) {
+fn note(edit lines: Lines, line: [u8]) { lines = proof_only(lines + [line]) }
+
+fn read_rows(edit run: HeatLog, take input: io.Reader) -> Lines {
+  claim if succeeds { meaning.has_lines(run, result) and run.extends(old run) }
+
   source = input.name
   var line_number = 0
+  var lines: Lines = proof_only([])
   input.each_line(line => {
+    invariant meaning.has_lines(run, lines) and run.extends(old run)
+
+    note(edit lines, line)
     line_number += 1
     rows.add_line(edit run, line) catch problem {
       reason = match problem {
@@ -70,6 +108,13 @@ fn read_rows(edit run: HeatLog, take input: io.Reader) {
       fail Refused { message: "{source}: line {line_number}: {reason}" }
     }
   })
+
+  lines
+}
+
+// Whether the log has the row on every line that has been read so far.
+spec fn has_lines_read(log: HeatLog) -> Bool {
+  every read_rows(_, _) returned lines { meaning.has_lines(log, lines) }
 }
 
 fn load(log_file: cli.File) -> HeatLog { decode(log_file, io.read(log_file.path())) }

@@ -65,3 +65,16 @@ pub spec fn Row.was_added(self, before: HeatLog, after: HeatLog) -> Bool {
     and @is_packed_as(reading)
     and after.is_after_adding(before, @name, reading)
 }
+
+// Whether the log has the row that's on this line, if there is one.
+pub spec fn has_line(log: HeatLog, line: [u8]) -> Bool {
+  if row_in(line) is some(row) {
+    any reading in log.history(row.name) { row.is_packed_as(reading) }
+  } else {
+    true
+  }
+}
+
+pub spec fn has_lines(log: HeatLog, lines: [List<u8>]) -> Bool {
+  every line in lines { has_line(log, line) }
+}

@@ -33,6 +33,8 @@ pub fn add_line(edit log: HeatLog, line: [u8]) fails BadRow | Overlap {
         or (line.utf8() is some(blank) and blank.is_blank()))
   }
 
+  claim if succeeds { meaning.has_line(log, line) and log.extends(old log) }
+
   text = line.utf8() else fail BadRow.not_utf8
   if text.has('"') {
     rows = csv.rows(text, ',') catch _ { fail BadRow.bad_quotes }
