@@ -1,6 +1,6 @@
 // Finds the stretches of time in which a segment was over its limit.
 import ./packing
-import ./segment { Reading, Segment }
+import ./segment { Reading }
 import ./temperature { Temperature }
 import ./timestamp { Seconds }
 
@@ -131,17 +131,3 @@ spec fn covers(excursion: Excursion, reading: Reading) -> Bool {
 
 // Whether readings that were all within the limit could have been rounded up to this peak.
 pub fn Excursion.may_be_rounding(self) -> Bool { @peak == packing.decode(packing.round_up(@limit)) }
-
-// Follows a measurement from rounding to the search, to prove that one over its limit gets its
-// segment flagged, whatever the segment held before.
-pub fn is_flagged_after(
-  take segment: Segment,
-  time: Seconds,
-  measured: Temperature,
-  limit: Temperature,
-) -> Bool {
-  claim if succeeds and measured > limit { result }
-
-  segment.add(Reading { time, packed: packing.round_up(measured), limit })
-  not find(segment.readings()).is_empty()
-}

@@ -37,10 +37,6 @@ test "only the step that holds the limit is in doubt" {
   expect not Excursion { ..doubtful, limit: limit - 1 }.may_be_rounding()
 }
 
-test "one tick over the limit is enough" (limit: Temperature) {
-  if limit < temperature.max_ticks { expect is_flagged_after(Segment.new(), 0, limit + 1, limit) }
-}
-
 type Degrees = Int where -1 <= it <= 2
 
 test "matches a plain search from each start" (degrees: List<(Degrees, Bool)>) {

@@ -117,6 +117,21 @@ spec fn has_lines_read(log: HeatLog) -> Bool {
   every read_rows(_, _) returned lines { meaning.has_lines(log, lines) }
 }
 
+fn print_report(log_file: cli.File) {
+  // What's printed is the whole report, and that's of the log that the file holds.
+  claim if succeeds {
+    any report.text(log) returned page {
+      io.printed() == page and any io.read(path, _) returned file {
+        path == log_file.path() and every written: HeatLog {
+          if log_format.is_file_of(file, written) { log.entries() == written.entries() }
+        }
+      }
+    }
+  }
+
+  io.write_stdout(report.text(load(log_file)))
+}
+
 fn load(log_file: cli.File) -> HeatLog { decode(log_file, io.read(log_file.path())) }
 
 fn decode(log_file: cli.File, bytes: [u8]) -> HeatLog {
@@ -133,7 +148,7 @@ fn describe(overlap: Overlap) -> Text {
 fn dispatch(command: Command) {
   match command {
     :pack(log_file, files) => pack(log_file, files)
-    :report(log_file) => io.write_stdout(report.text(load(log_file)))
+    :report(log_file) => print_report(log_file)
     :dump(log_file) => {
       log = load(log_file)
       io.with_stdout(add => rows.write(log, add))

@@ -78,3 +78,10 @@ pub spec fn has_line(log: HeatLog, line: [u8]) -> Bool {
 pub spec fn has_lines(log: HeatLog, lines: [List<u8>]) -> Bool {
   every line in lines { has_line(log, line) }
 }
+
+// However little a row was over its limit, it's still over once it's packed.
+pub proof fn stays_over(row: Row, reading: Reading) {
+  require row.measured.scale > 0, row.limit.scale > 0
+  require row.measured.is_above(row.limit), row.is_packed_as(reading)
+  claim packing.value_of(reading.packed) > reading.limit
+}

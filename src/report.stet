@@ -1,6 +1,7 @@
 // The report of the segments whose cable fill must be derated.
 import ./excursions { Excursion }
 import ./heat_log { HeatLog }
+import ./meaning
 import ./segment { Reading, Segment }
 import ./temperature
 import ./timestamp
@@ -57,7 +58,20 @@ pub spec fn flags(page: [u8], name: Str, readings: [Reading]) -> Bool {
   }
 }
 
+// Whether the page flags the segment of each row in the log that was over its limit as it was
+// written, before any rounding.
+pub spec fn misses_nothing(page: [u8], log: HeatLog) -> Bool {
+  every line: List<u8> {
+    if meaning.row_in(line) is some(row)
+        and row.measured.is_above(row.limit)
+        and meaning.has_line(log, line) {
+      flags(page, row.name, log.history(row.name))
+    }
+  }
+}
+
 pub fn text(log: HeatLog) -> Text {
+  claim misses_nothing(result, log)
   claim every name, each in log.segments {
     if went_over(each.history()) { flags(result, name, each.history()) }
   }
@@ -67,6 +81,22 @@ pub fn text(log: HeatLog) -> Text {
     decimal_with_commas(over_count(log.entries()))
       + " of {log.segments.size.with_noun("segment", "segments")} to derate\n"
   )
+
+  prove every line: List<u8> {
+    if meaning.row_in(line) is some(row)
+        and row.measured.is_above(row.limit)
+        and meaning.has_line(log, line) {
+      went_over(log.history(row.name))
+    }
+  } by {
+    if meaning.row_in(line) is some(row) {
+      prove every reading in log.history(row.name) {
+        if row.is_packed_as(reading) { excursions.is_over(reading) }
+      } by {
+        meaning.stays_over(row, reading)
+      }
+    }
+  }
 
   all = flagged_in(log)
   var out = ""

@@ -1,4 +1,5 @@
 import ./rows
+import ./temperature { Temperature, exact_text }
 
 fn report_of(lines: [Str]) -> Text {
   var log = HeatLog.new()
@@ -9,6 +10,13 @@ fn report_of(lines: [Str]) -> Text {
 test "nothing is flagged in an empty log, or at the limit" {
   expect report_of([]) == "0 of 0 segments to derate\n"
   expect report_of(["2027-01-04T09:00:00Z,a,70,70"]) == "0 of 1 segment to derate\n"
+}
+
+test "one tick over the limit is enough" (limit: Temperature) {
+  if limit < temperature.max_ticks {
+    row = "2027-01-04T09:00:00Z,a,{exact_text(limit + 1)},{exact_text(limit)}"
+    expect report_of([row]).starts_with("a: 1 excursion")
+  }
 }
 
 test "every kind of excursion, with the segments in order" {
