@@ -12,7 +12,7 @@ pub spec fn is_file_of(file: [u8], log: HeatLog) -> Bool {
 }
 
 // Whether the file starts as a log of this version does, and ends with the checksum of the rest.
-spec fn is_sealed(file: [u8]) -> Bool {
+pub spec fn is_sealed(file: [u8]) -> Bool {
   file.size >= 24
     and file[..4] == ['T', 'H', 'L', 1]
     and file.load_le32(file.size - 4) == crc.crc32c_of(0, file[..file.size - 4])

@@ -26,6 +26,9 @@ Options is cli.Cli { command as "COMMAND" }
 // The readings or the log can't be used as they are.
 type Refused { message: Text }
 
+// No other code can change a file.
+claim never uses files except [files.read, save]
+
 // All of the input is read before the log is touched, so a bad row changes nothing, and a slow pipe
 // doesn't hold up other runs.
 fn pack(log_file: cli.File, files: [cli.FileOrDash]) {
@@ -60,8 +63,15 @@ fn save(log_file: cli.File, run: HeatLog) -> Size {
     any io.update(path, _, _, _) returned _ { path == log_file.path() }
   }
 
+  // It's one update, so there's no moment at which only part of the run is saved.
+  claim io.update.calls.size <= 1
+  claim never uses files except [io.update]
+
   var total = 0
   io.update(log_file.path(), contents => {
+    // A damaged file is never replaced.
+    claim if succeeds and contents is some(bytes) { log_format.is_sealed(bytes) }
+
     // The new file holds all that the old one did, and then the whole run.
     claim if succeeds {
       any now: HeatLog {
@@ -128,6 +138,9 @@ fn print_report(log_file: cli.File) {
       }
     }
   }
+
+  // Nothing is printed for a damaged file.
+  claim before io.write_stdout(_) { last io.read returned file and log_format.is_sealed(file) }
 
   io.write_stdout(report.text(load(log_file)))
 }
