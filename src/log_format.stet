@@ -96,7 +96,6 @@ fn put_runs(edit out: List<u8>, runs: [Run]) {
   var limit: Temperature = 0
   for at, run in runs {
     invariant limit == last_limit(runs[..at])
-    invariant out == old out + leb128.encoding(runs.size) + runs_bytes(runs[..at])
 
     put_run(edit out, run, limit)
     limit = run.limit

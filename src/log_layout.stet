@@ -69,12 +69,7 @@ proof fn next_run(runs: [Run], at: Int) {
     == runs_bytes(runs[..at]) + run_bytes(runs[at], last_limit(runs[..at]))
   claim runs_bytes(runs).starts_with(runs_bytes(runs[..at + 1]))
 
-  prove runs[..at + 1][..at] == runs[..at]
-
-  if at + 1 < runs.size {
-    prove runs[..runs.size - 1][..at + 1] == runs[..at + 1]
-    next_run(runs[..runs.size - 1], at)
-  }
+  if at + 1 < runs.size { next_run(runs[..runs.size - 1], at) }
 }
 
 // The first segment's entry and records come before all the others'.

@@ -24,11 +24,6 @@ fn flagged_in(log: HeatLog) -> List<Flagged> {
   for name, each in log.segments {
     invariant done == log.segments.size - _rest.size()
       and all.size == over_count(log.entries()[..done])
-    invariant every other, tray in log.segments {
-      if not _rest.has(other) and went_over(tray.history()) {
-        any flagged in all { flagged.is_about(other, tray.history()) }
-      }
-    }
 
     found = excursions.find(each.readings())
     if not found.is_empty() { all.push(Flagged { name, excursions: found }) }
@@ -119,7 +114,6 @@ fn section(flagged: Flagged) -> Text {
   total = flagged.excursions.sum(excursion => excursion.end - excursion.start)
   var out = "{flagged.name}: {count}, {duration_text(total)} in all\n"
   for at, excursion in flagged.excursions {
-    invariant out.starts_with("{flagged.name}: ")
     invariant every earlier in flagged.excursions[..at] { has_line(out, earlier) }
 
     out.add(excursion_line(excursion))

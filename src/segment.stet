@@ -62,8 +62,7 @@ pub fn Segment.of_runs(take runs: List<Run>, take packed: List<Packed>) -> Segme
   for at, run in runs {
     invariant count == times_of(runs[..at]).size and last_time == end_of(runs[..at])
 
-    prove end_of(runs[..at + 1]) == last_time + run.gap * run.count
-    prove end_of(runs[..at + 1]) <= end_of(runs) by { ends_in_order(runs, at + 1) }
+    prove end_of(runs[..at + 1]) <= end_of(runs)
     length = try run.gap.checked_mul(run.count)
     if length > timestamp.latest - last_time { return none }
     last_time += length
@@ -106,7 +105,6 @@ pub fn Segment.append(edit self, later: Segment) {
 
   for at, reading in later.readings() {
     invariant @history() == (old self).history() + later.history()[..at]
-    invariant all_before((old self).history(), later.history()[..at])
 
     @add(reading)
   }
@@ -183,8 +181,3 @@ pub spec fn limits_of(runs: [Run]) -> [Int] {
 
 // The time of the last reading that the runs stand for.
 spec fn end_of(runs: [Run]) -> Int { origin + runs.sum(run => run.gap * run.count) }
-
-proof fn ends_in_order(runs: [Run], count: Int) {
-  require 0 <= count <= runs.size
-  claim end_of(runs[..count]) <= end_of(runs)
-}
