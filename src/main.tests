@@ -254,6 +254,18 @@ test "the report and the dump match a plain model, however the rows are split up
   check_against_model(runs)
 }
 
+test "a plant with over a thousand segments has every one reported and dumped" with scenarios {
+  rows = List.filled_by(1100, i => Row {
+    seconds: 0,
+    name: "T{i}",
+    measured: if i % 20 == 0 { 7000 } else { 7001 },
+    limit: 7000,
+  })
+
+  expect model.report(rows).ends_with("1,045 of 1,100 segments to derate\n")
+  check_against_model([[rows]])
+}
+
 test "a segment that hovers at its limit has every excursion listed" with scenarios {
   rows = List.filled_by(2200, i => Row {
     seconds: 60 * i,
