@@ -20,7 +20,7 @@
 
 ## Other rules
 - Times are kept to the second and printed in UTC. A fraction of a second is dropped, so a segment
-  can't have two readings in one second.
+  can't have two readings in one second. A leap second counts as the second after it.
 - Every row has its own limit, and is judged by it. A change of limit ends an excursion, and starts a
   new one if the segment is still over.
 - An excursion that's still going at the segment's last reading ends there, and is marked so. Its

@@ -39,21 +39,41 @@ or a further run then takes 0.2 seconds. That needs 220 MB of memory, or up to 1
 wavers. The file's format is at the top of [src/log_format.stet](src/log_format.stet).
 
 ## What's proved
-These hold whenever the code returns. That it never panics is only tested.
-- However many decimal places a number has, reading it gives the nearest multiples of 2^-24 on each
-  side. Its sign and whole part, which numbers are accepted, and splitting a row are only tested.
-- A packed reading decodes to no less than the reading, and the float one step down decodes to less.
-  Decoding and stepping are tested, on every finite 16-bit float.
-- Writing packed readings in pairs gives the same bytes as writing them one by one.
-- A reading over its limit is still over once it's packed and added to its segment, and a segment
-  with such a reading is in the list that the report prints. Each such reading lies in an excursion
-  whose peak is at least as high. Just where an excursion ends, and the report's text, are only tested.
-- A segment's timestamps strictly increase, and it refuses only a reading that would break that.
-- The header's record count matches the records in every file that's written, and in every file
-  that's accepted.
+These hold whenever the code returns. Together they follow a reading from its line of CSV, through
+the file, to the printed report. [src/meaning.stet](src/meaning.stet) says what a line means.
+- **Reading a row.** A line that has a time, a name and two numbers in range is accepted, unless the
+  name is bad or the time isn't later than its segment's last. Any other line is refused, unless it's
+  blank or has the column names. A number is read exactly, with its sign and any number of places.
+- **Rounding.** A packed reading decodes to no less than the number that was written, and the float
+  one step down decodes to less. The limit is rounded down, by less than 2^-24. So a reading that's
+  over its limit by any amount is still over. What each float decodes to, and which is the next one
+  down, are only tested, on every finite 16-bit float.
+- **Packing.** `pack` opens every file that it's given, and saves only when the row on every line
+  that it read is in the run. Splitting a file into lines, and passing on the command line's
+  arguments, are only tested.
+- **Appending.** In the new file, each segment has all that it had, then the run's readings, and no
+  others. A run overlaps just when a reading isn't later than one that its segment had. The file is
+  replaced in one update, and no other code changes a file.
+- **The file.** Whatever log is written is accepted, and reads back with the same names, times,
+  readings and limits. A segment's timestamps strictly increase. The header's record count matches
+  the records in every file that's written, and in every file that's accepted. Writing readings in
+  pairs gives the same bytes as writing them one by one.
+- **Damage.** A file with a wrong signature, version or checksum is never reported on or replaced.
+- **Excursions.** Each packed reading over its limit lies in an excursion. Each excursion starts at
+  such a reading, has its true peak, and ends at the first reading that has cooled or has another
+  limit, or else at the last one.
+- **The report.** What `report` prints has a section for every segment that had a row over its limit,
+  with a line for each of its excursions, however many. Its last line has the number of segments
+  with a packed reading over its limit. How a line words its times, duration and peak, the totals,
+  and the order of sections and lines are only tested.
 
 ## What's only tested
-- A log reads back as it was written, and appending a run keeps all that the log had.
+- The whole text of `report` and `dump`, against a plain model ([src/model.tests](src/model.tests)),
+  with the rows split over files and runs, and with over a thousand segments or excursions. Nothing
+  is proved of `dump`. A script checks every reading and excursion of half a year, on the built program.
 - After a kill, a power cut or a disk error, a run is all there or not at all. Runs at the same time
   take turns.
-- A damaged log is refused. Its checksum is checked each time that it's read.
+- That damage changes the checksum, for each flipped bit and each cut of a small log. The checksum is
+  checked each time that a log is read. A file that has a true checksum, but that `pack` didn't
+  write, is tested to be refused or to give a sound log.
+- Which names are bad, the messages and the exit codes, and that the code never panics or loops forever.
