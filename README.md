@@ -49,8 +49,8 @@ the file, to the printed report. [src/meaning.stet](src/meaning.stet) says what 
   over its limit by any amount is still over. What each float decodes to, and which is the next one
   down, are only tested, on every finite 16-bit float.
 - **Packing.** `pack` opens every file that it's given, and saves only when the row on every line
-  that it read is in the run. Splitting a file into lines, and passing on the command line's
-  arguments, are only tested.
+  that it read is in the run. That those lines are all of a file's lines, and that the command line's
+  arguments are passed on, are only tested.
 - **Appending.** In the new file, each segment has all that it had, then the run's readings, and no
   others. A run overlaps just when a reading isn't later than one that its segment had. The file is
   replaced in one update, and no other code changes a file.

@@ -101,6 +101,9 @@ fn note(edit lines: Lines, line: [u8]) { lines = proof_only(lines + [line]) }
 fn read_rows(edit run: HeatLog, take input: io.Reader) -> Lines {
   claim if succeeds { meaning.has_lines(run, result) and run.extends(old run) }
 
+  // It doesn't stop before the input's end.
+  claim if succeeds { io.Reader.each_line returned _ }
+
   source = input.name
   var line_number = 0
   var lines: Lines = proof_only([])
