@@ -24,6 +24,16 @@ test "a quoted name may have a comma or a quote" {
     == [`Riser, 12" tray`]
 }
 
+test "spaces around a quoted cell are dropped" {
+  line = each(
+    `1970-01-01T00:01:00Z, "Riser, north", 71, 70`,
+    `1970-01-01T00:01:00Z,"Riser, north",71,"70" `,
+    `1970-01-01T00:01:00Z,"Riser, north",71,70` + "\r",  // What's left of a CR CR LF.
+  )
+
+  expect log_of([line]) == log_of([`1970-01-01T00:01:00Z,"Riser, north",71,70`])
+}
+
 test "blank lines and column names are skipped, but only in the right order" {
   expect log_of(["", " ", "time,segment,temperature,limit", `"Time",Segment,Temperature,LIMIT`])
     == HeatLog.new()
