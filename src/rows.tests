@@ -34,6 +34,50 @@ test "spaces around a quoted cell are dropped" {
   expect log_of([line]) == log_of([`1970-01-01T00:01:00Z,"Riser, north",71,70`])
 }
 
+table Padding | spaces: Str {
+  nothing     | ""
+  space       | " "
+  mixed       | "\t  "
+}
+
+// One way to write a cell.
+data Style { before: Padding, is_quoted: Bool, after: Padding }
+
+fn Style.write(self, cell: Str) -> Text {
+  needs_quotes = @is_quoted or cell.has(',') or cell.has('"')
+  body = if needs_quotes { "\"{cell.replace("\"", "\"\"")}\"" } else { Text(cell) }
+  "{@before.spaces}{body}{@after.spaces}"
+}
+
+fn line_of(cells: [Str; 4], styles: [Style; 4]) -> Text {
+  List.filled_by(4, i => styles[i].write(cells[i])).join(",")
+}
+
+// Parts of a name, which could be taken for a cell's edge.
+table Piece | spelling: Str {
+  letter    | "é"
+  space     | " "
+  comma     | ","
+  quote     | `"`
+}
+
+test "a row means the same however its cells are quoted and spaced" (
+  pieces: List<Piece>,
+  styles: [Style; 4],
+) {
+  name = pieces.map(piece => piece.spelling).join("").trim_start() + each("T", `"`, ",")
+  ending = each("", "\r")
+  log = log_of([
+    line_of(columns, styles) + ending,
+    line_of(["1970-01-01T00:01:00Z", name, "71", "-70"], styles) + ending,
+  ])
+
+  packed = packing.round_up(71 * ticks_per_degree)
+  expect log.segments.keys() == [name]
+  expect log.segments[name].readings()
+    == [Reading { time: 60, packed, limit: -70 * ticks_per_degree }]
+}
+
 test "blank lines and column names are skipped, but only in the right order" {
   expect log_of(["", " ", "time,segment,temperature,limit", `"Time",Segment,Temperature,LIMIT`])
     == HeatLog.new()
