@@ -44,6 +44,7 @@ the file, to the printed report. [src/meaning.stet](src/meaning.stet) says what 
 - **Reading a row.** A line that has a time, a name and two numbers in range is accepted, unless the
   name is bad or the time isn't later than its segment's last. Any other line is refused, unless it's
   blank or has the column names. A number is read exactly, with its sign and any number of places.
+  That spaces outside a cell's quotes are dropped is only tested.
 - **Rounding.** A packed reading decodes to no less than the number that was written, and the float
   one step down decodes to less. The limit is rounded down, by less than 2^-24. So a reading that's
   over its limit by any amount is still over. What each float decodes to, and which is the next one

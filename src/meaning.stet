@@ -1,5 +1,5 @@
-// What a line of CSV says, and what it takes for a log to hold it. This is only for claims, and it
-// shares no code with the reader in rows.stet.
+// What a line of CSV says, and what it takes for a log to hold it. This is only for claims. It
+// calls nothing in rows.stet, but like that reader it trusts csv.repair with spaces outside quotes.
 import csv
 import system
 import time
@@ -13,11 +13,20 @@ pub spec data Row { time: Int, name: Text, measured: Number, limit: Number }
 
 // The line's cells, without the spaces around them. A line that isn't valid CSV has none.
 pub spec fn cells_in(line: [u8]) -> List<List<u8>> {
-  if not is_utf8(line) { return [] }
+  text = line.utf8() else return []
   if not line.has('"') { return line.parts(',').map(cell => cell.trim()) }
-  text = csv.without_bom(line, true)
-  rows = csv.table_of(text, ',')
-  if not csv.is_table(text, ',', system.no_limit) or rows.size != 1 { return [] }
+  if is_strict(text) { return strict_cells_in(text) }
+  if text.size > Size.max_items() { return [] }  // No real line is that long.
+  strict_cells_in(csv.repair(text.trim(), ',', csv.Leniency { trim_around_quotes: true }))
+}
+
+spec fn is_strict(line: [u8]) -> Bool {
+  csv.is_table(csv.without_bom(line, true), ',', system.no_limit)
+}
+
+spec fn strict_cells_in(line: [u8]) -> List<List<u8>> {
+  rows = csv.table_of(csv.without_bom(line, true), ',')
+  if not is_strict(line) or rows.size != 1 { return [] }
   rows[0].map(cell => cell.trim())
 }
 

@@ -37,8 +37,7 @@ pub fn add_line(edit log: HeatLog, line: [u8]) fails BadRow | Overlap {
 
   text = line.utf8() else fail BadRow.not_utf8
   if text.has('"') {
-    rows = csv.rows(text, ',') catch _ { fail BadRow.bad_quotes }
-    [[time, name, measured, limit]] = rows else fail BadRow.wrong_cells
+    [[time, name, measured, limit]] = quoted_rows(text) else fail BadRow.wrong_cells
     cells = [time.trim(), name.trim(), measured.trim(), limit.trim()]
     prove meaning.cells_in(line) == bytes_of(cells)
     return add_cells(edit log, cells)
@@ -60,6 +59,14 @@ pub fn add_line(edit log: HeatLog, line: [u8]) fails BadRow | Overlap {
   cells = [time.trim(), name.trim(), measured.trim(), limit.trim()]
   prove meaning.cells_in(line) == bytes_of(cells)
   add_cells(edit log, cells)
+}
+
+// Strict CSV allows no spaces outside a cell's quotes, so a line that has some is repaired.
+fn quoted_rows(text: Str) -> List<List<Text>> fails BadRow {
+  csv.rows(text, ',') catch _ {
+    repaired = csv.repair(text.trim(), ',', csv.Leniency { trim_around_quotes: true })
+    csv.rows(repaired, ',') catch _ { fail BadRow.bad_quotes }
+  }
 }
 
 proof fn parts_after_cut(text: [u8]) {
