@@ -98,6 +98,13 @@ test "a file from Windows is read the same" with scenarios {
   })
 }
 
+test "files from Windows can be piped in one after another" with scenarios {
+  with_tool(() => {
+    expect run_command("pack log", input: "\u{feff}{monday}\u{feff}{tuesday}")
+      == printed("packed 5 readings, and the log has 5\n")
+  })
+}
+
 test "after a kill, a power cut or a disk error, a run is all there or not at all" (has_log: Bool)
     with scenarios {
   with_tool(() => {
