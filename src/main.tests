@@ -105,6 +105,41 @@ test "files from Windows can be piped in one after another" with scenarios {
   })
 }
 
+table Line | template: Str {
+  blank    | ""
+  names    | "time,segment,temperature,limit"
+  quoted   | `"time","segment","temperature","limit"`
+  bare_row | "TIME,a,71,70"
+  spaced   | ` "TIME", "b", 71, 70`
+}
+
+// A file as some logger or spreadsheet might save it. It may have no lines.
+data Export { has_mark: Bool, has_crlf: Bool, lines: List<Line> }
+
+test "piping files in gives the same log as naming them" (exports: List<Export>) with scenarios {
+  with_tool(() => {
+    var arguments = "pack named", joined = "", count = 0
+    for i, export in exports {
+      var contents = if export.has_mark { "\u{feff}" } else { "" }
+      for line in export.lines {
+        contents.add(line.template.replace("TIME", timestamp.text(60 * count)))
+        contents.add(if export.has_crlf { "\r\n" } else { "\n" })
+        if line is :bare_row | :spaced { count += 1 }
+      }
+
+      write_file("file{i}", contents)
+      arguments.add(" file{i}")
+      joined.add(contents)
+    }
+
+    summary =
+      printed("packed {count.with_noun("reading")}, and the log has {count.with_commas()}\n")
+    expect run_command(arguments) == summary
+    expect run_command("pack piped", input: joined) == summary
+    expect read_file_bytes("piped") == read_file_bytes("named")
+  })
+}
+
 test "after a kill, a power cut or a disk error, a run is all there or not at all" (has_log: Bool)
     with scenarios {
   with_tool(() => {
