@@ -27,7 +27,8 @@
   duration may be 0:00:00.
 - A limit isn't rounded to 16 bits. It's kept to 2^-24 of a degree, rounded down.
 - The columns' order is fixed. Blank lines and rows of column names are skipped wherever they are.
-  Cells may be quoted but can't span lines, and spaces around them are dropped.
+  Cells may be quoted but can't span lines, and spaces around them are dropped. A byte-order mark is
+  skipped at the start of any line, so files can be joined.
 - A number with an exponent, such as 1e3, is refused.
 - Segment names are compared exactly, and can't be blank or have control characters. The report
   sorts them by their bytes, and a dump has them in the order in which they were first seen.

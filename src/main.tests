@@ -100,7 +100,8 @@ test "a file from Windows is read the same" with scenarios {
 
 test "files from Windows can be piped in one after another" with scenarios {
   with_tool(() => {
-    expect run_command("pack log", input: "\u{feff}{monday}\u{feff}{tuesday}")
+    empty = each("", "\u{feff}")
+    expect run_command("pack log", input: "\u{feff}{monday}{empty}\u{feff}{tuesday}")
       == printed("packed 5 readings, and the log has 5\n")
   })
 }

@@ -11,10 +11,17 @@ import ./temperature { Number }
 // A row just as it was written, before any rounding.
 pub spec data Row { time: Int, name: Text, measured: Number, limit: Number }
 
+// The line without the byte-order marks that it starts with.
+pub spec fn unmarked(line: [u8]) -> [u8] {
+  if line.starts_with("\u{feff}") { unmarked(line[3..]) } else { line }
+}
+
+pub spec fn is_blank(line: [u8]) -> Bool { unmarked(line).utf8() is some(text) and text.is_blank() }
+
 // The line's cells, without the spaces around them. A line that isn't valid CSV has none.
 pub spec fn cells_in(line: [u8]) -> List<List<u8>> {
-  text = line.utf8() else return []
-  if not line.has('"') { return line.parts(',').map(cell => cell.trim()) }
+  text = unmarked(line).utf8() else return []
+  if not text.has('"') { return text.bytes.parts(',').map(cell => cell.trim()) }
   if is_strict(text) { return strict_cells_in(text) }
   if text.size > Size.max_items() { return [] }  // No real line is that long.
   strict_cells_in(csv.repair(text.trim(), ',', csv.Leniency { trim_around_quotes: true }))

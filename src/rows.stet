@@ -29,13 +29,12 @@ pub fn add_line(edit log: HeatLog, line: [u8]) fails BadRow | Overlap {
   // Any other line is refused, unless it's blank or has the column names.
   claim if succeeds and meaning.row_in(line) is none {
     identical(log, old log)
-      and (meaning.are_column_names(meaning.cells_in(line))
-        or (line.utf8() is some(blank) and blank.is_blank()))
+      and (meaning.are_column_names(meaning.cells_in(line)) or meaning.is_blank(line))
   }
 
   claim if succeeds { meaning.has_line(log, line) and log.extends(old log) }
 
-  text = line.utf8() else fail BadRow.not_utf8
+  text = without_marks(line).utf8() else fail BadRow.not_utf8
   if text.has('"') {
     [[time, name, measured, limit]] = quoted_rows(text) else fail BadRow.wrong_cells
     cells = [time.trim(), name.trim(), measured.trim(), limit.trim()]
@@ -59,6 +58,16 @@ pub fn add_line(edit log: HeatLog, line: [u8]) fails BadRow | Overlap {
   cells = [time.trim(), name.trim(), measured.trim(), limit.trim()]
   prove meaning.cells_in(line) == bytes_of(cells)
   add_cells(edit log, cells)
+}
+
+// A file may start with a byte-order mark, so where files were joined, any line may. It has more
+// than one after a file that had nothing else.
+fn without_marks(line: [u8]) -> [u8] {
+  claim result == meaning.unmarked(line)
+
+  var rest = line
+  while rest.strip_prefix("\u{feff}") is some(after_mark) { rest = after_mark }
+  rest
 }
 
 // Strict CSV allows no spaces outside a cell's quotes, so a line that has some is repaired.
