@@ -35,5 +35,19 @@ expect_text err "isn't later"
 expect_exit 2 "$PROGRAM" pack trays.thl missing
 expect_text err 'no such file or folder'
 
+# Output that can't be written is an error like any other. By then pack has saved, and says so.
+if [ -c /dev/full ]; then
+  to_full_disk() { "$@" > /dev/full; }
+
+  echo '2027-01-04T09:06:00Z,T-01,66,70' > later.csv
+  expect_exit 2 to_full_disk "$PROGRAM" pack trays.thl later.csv
+  expect_text err 'the run was saved, but its summary was lost: standard output: the disk is full'
+  expect_exit 0 "$PROGRAM" dump trays.thl
+  expect_text out '2027-01-04T09:06:00Z,T-01,66,70'
+
+  expect_exit 2 to_full_disk "$PROGRAM" report trays.thl
+  expect_exit 2 to_full_disk "$PROGRAM" dump trays.thl
+fi
+
 expect_exit 0 "$PROGRAM" --help
 expect_text out usage
