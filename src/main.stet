@@ -162,6 +162,9 @@ fn describe(overlap: Overlap) -> Text {
 }
 
 fn dispatch(command: Command) {
+  // Console can't tell its caller that output was lost, so the user would get a panic's exit code.
+  claim never uses Console except [io.write_stdout, io.with_stdout]
+
   match command {
     :pack(log_file, files) => pack(log_file, files)
     :report(log_file) => print_report(log_file)
