@@ -34,3 +34,4 @@
   sorts them by their bytes, and a dump has them in the order in which they were first seen.
 - `pack` replaces the whole file, so it needs room for a second copy. It refuses an existing file
   that isn't a log, even an empty one.
+- If `pack` can't print its summary, it exits with 2 and says that the run was saved.

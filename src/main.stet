@@ -26,6 +26,9 @@ Options is cli.Cli { command as "COMMAND" }
 // The readings or the log can't be used as they are.
 type Refused { message: Text }
 
+// The run is in the log, but the line that says so couldn't be printed.
+type SummaryLost { cause: io.Error }
+
 // No other code can change a file.
 claim never uses files except [files.read, save]
 
@@ -53,7 +56,9 @@ fn pack(log_file: cli.File, files: [cli.FileOrDash]) {
 
   total = save(log_file, run)
   added = run.record_count().with_noun("reading", "readings")
-  Console.print("packed {added}, and the log has {total.with_commas()}")
+  io.write_stdout("packed {added}, and the log has {total.with_commas()}\n") catch cause {
+    fail SummaryLost { cause }
+  }
 }
 
 // Adds the run to the log's file, and returns how many readings that has now. The file is replaced
@@ -185,6 +190,8 @@ fn main() -> u8 {
     return match failure {
       Refused(refused) => complain(1, refused.message)
       io.Error(e) => complain(2, e.unquoted())
+      SummaryLost(lost) =>
+        complain(2, "the run was saved, but its summary was lost: {lost.cause.unquoted()}")
     }
   }
 
