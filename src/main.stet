@@ -42,7 +42,7 @@ fn pack(log_file: cli.File, files: [cli.FileOrDash]) {
     }
   }
 
-  // What's saved has the row on every line that was read.
+  // What's saved has the row on every line that was read, and no bad line was passed over.
   claim before save(saved_to, saved) { saved_to == log_file and has_lines_read(saved) }
   claim if succeeds { save returned _ }
 

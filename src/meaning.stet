@@ -16,10 +16,10 @@ pub spec fn unmarked(line: [u8]) -> [u8] {
   if line.starts_with("\u{feff}") { unmarked(line[3..]) } else { line }
 }
 
-pub spec fn is_blank(line: [u8]) -> Bool { unmarked(line).utf8() is some(text) and text.is_blank() }
-
 // The line's cells, without the spaces around them. A line that isn't valid CSV has none.
 pub spec fn cells_in(line: [u8]) -> List<List<u8>> {
+  opaque
+
   text = unmarked(line).utf8() else return []
   if not text.has('"') { return text.bytes.parts(',').map(cell => cell.trim()) }
   if is_strict(text) { return strict_cells_in(text) }
@@ -49,6 +49,12 @@ pub spec fn row_of(cells: [List<u8>]) -> Row? {
 }
 
 pub spec fn row_in(line: [u8]) -> Row? { row_of(cells_in(line)) }
+
+// Whether the line is blank or has the column names.
+pub spec fn is_skipped(line: [u8]) -> Bool {
+  text = unmarked(line).utf8() else return false
+  are_column_names(cells_in(line)) or every char in utf8_chars(text) { is_blank_char(char) }
+}
 
 pub spec fn are_column_names(cells: [List<u8>]) -> Bool {
   cells.size == 4
@@ -82,12 +88,12 @@ pub spec fn Row.was_added(self, before: HeatLog, after: HeatLog) -> Bool {
     and after.is_after_adding(before, @name, reading)
 }
 
-// Whether the log has the row that's on this line, if there is one.
+// Whether the log has the row that's on this line. A line with no row must be one that's skipped.
 pub spec fn has_line(log: HeatLog, line: [u8]) -> Bool {
   if row_in(line) is some(row) {
     any reading in log.history(row.name) { row.is_packed_as(reading) }
   } else {
-    true
+    is_skipped(line)
   }
 }
 

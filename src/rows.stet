@@ -26,10 +26,9 @@ pub fn add_line(edit log: HeatLog, line: [u8]) fails BadRow | Overlap {
     succeeds == row.can_follow(old log) and if succeeds { row.was_added(old log, log) }
   }
 
-  // Any other line is refused, unless it's blank or has the column names.
-  claim if succeeds and meaning.row_in(line) is none {
-    identical(log, old log)
-      and (meaning.are_column_names(meaning.cells_in(line)) or meaning.is_blank(line))
+  // A line that's blank or has the column names is skipped, and any other is refused.
+  claim if meaning.row_in(line) is none {
+    succeeds == meaning.is_skipped(line) and identical(log, old log)
   }
 
   claim if succeeds { meaning.has_line(log, line) and log.extends(old log) }
@@ -90,8 +89,8 @@ fn add_cells(edit log: HeatLog, cells: [Str; 4]) fails BadRow | Overlap {
     succeeds == row.can_follow(old log) and if succeeds { row.was_added(old log, log) }
   }
 
-  claim if succeeds and meaning.row_of(spelled) is none {
-    identical(log, old log) and meaning.are_column_names(spelled)
+  claim if meaning.row_of(spelled) is none {
+    succeeds == meaning.are_column_names(spelled) and identical(log, old log)
   }
 
   [time_text, name, measured_text, limit_text] = cells
