@@ -149,6 +149,7 @@ fn print_report(log_file: cli.File) {
 
   // Nothing is printed for a damaged file.
   claim before io.write_stdout(_) { last io.read returned file and log_format.is_sealed(file) }
+  claim never uses Console except [io.write_stdout]
 
   io.write_stdout(report.text(load(log_file)))
 }
