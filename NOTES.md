@@ -1,11 +1,25 @@
 # Notes
 
 ## Open questions about the spec
+- **Should a last line with no line ending be packed?** We pack it, since CSV allows that. But if the
+  logger is still writing, a limit of 70 may be read as 7, which leaves a false excursion in the log.
+  A limit of -18 read as -1 could hide a real one. Refusing such a line would be safe, but would also
+  refuse whole files that end that way.
+- **Should a time far in the future be refused?** We accept it. After one row dated 2072 for 2027,
+  every later run that has that segment is refused, until the log is rebuilt from a `dump` without
+  that row. Refusing it would mean trusting this computer's clock.
 - **May a reading that is at its limit, or just under it, be flagged?** The spec only forbids missing
   one that is over. A limit such as 70.3 lies between two 16-bit floats, so 70.29, 70.3 and 70.31 are
-  all packed as 70.3125. We flag all three, and the report says when rounding may be the cause.
+  all packed as 70.3125. We flag all three, and mark an excursion whose peak is no higher as "within
+  rounding of the limit". Two cases get no mark:
+  - Such readings also lengthen a real excursion. A minute at 75 and then ten hours at 70.26 are shown
+    as over 70.3 for all of that time. The report could say how much of the time is in doubt.
+  - A limit less than 2^-24 above a float, such as 70.00000001, is kept as that float. So a reading
+    of 70.00000001 is shown as over 70. Marking it would need the log to keep more of the limit.
 - **How long is an excursion if the logger was off during it?** We count the gap, since nothing shows
   that the segment cooled.
+- **Does a logger write a code such as -999 when a sensor fails?** We take it as a temperature, so it
+  ends an excursion. An empty temperature refuses the run.
 - **What if a run overlaps what the log already has?** We refuse the whole run, rather than guess
   which readings are repeats.
 
@@ -30,8 +44,9 @@
   Cells may be quoted but can't span lines, and spaces around them are dropped. A byte-order mark is
   skipped at the start of any line, so files can be joined.
 - A number with an exponent, such as 1e3, is refused.
-- Segment names are compared exactly, and can't be blank or have control characters. The report
-  sorts them by their bytes, and a dump has them in the order in which they were first seen.
-- `pack` replaces the whole file, so it needs room for a second copy. It refuses an existing file
-  that isn't a log, even an empty one.
+- Segment names are compared exactly, and can't be blank or have control characters. Only ASCII
+  spaces are dropped, so a no-break space makes another name. The report sorts names by their bytes,
+  and a dump has them in the order in which they were first seen.
+- `pack` replaces the whole file, so it needs room for a second copy, and another hard link to the
+  log keeps the old readings. It refuses an existing file that isn't a log, even an empty one.
 - If `pack` can't print its summary, it exits with 2 and says that the run was saved.

@@ -35,23 +35,25 @@ or a file that can't be read or written, and otherwise 0, even if segments are f
 
 A reading takes 2 bytes if the logger keeps an even pace, and about 3 if it wavers. Half a year of
 100 segments (26 million readings, 1.1 GB of CSV) packs into 53 MB in about 6 seconds, and a report
-or a further run then takes 0.2 seconds. That needs 220 MB of memory, or up to 1.5 GB if the pace
-wavers. The file's format is at the top of [src/log_format.stet](src/log_format.stet).
+or a further run then takes 0.2 seconds. That needs 220 MB of memory, or about 1.8 GB if the pace
+wavers at every reading. A report also needs about 120 bytes for each excursion.
+The file's format is at the top of [src/log_format.stet](src/log_format.stet).
 
 ## What's proved
 These hold whenever the code returns. Together they follow a reading from its line of CSV, through
 the file, to the printed report. [src/meaning.stet](src/meaning.stet) says what a line means.
 - **Reading a row.** A line that has a time, a name and two numbers in range is accepted, unless the
-  name is bad or the time isn't later than its segment's last. Any other line is refused, unless it's
-  blank or has the column names. A number is read exactly, with its sign and any number of places.
-  That spaces outside a cell's quotes are dropped is only tested.
+  name is bad or the time isn't later than its segment's last. A line that's blank or has the column
+  names is skipped, and any other is refused. A number is read exactly, with its sign and any number
+  of places. That spaces outside a cell's quotes are dropped is only tested.
 - **Rounding.** A packed reading decodes to no less than the number that was written, and the float
   one step down decodes to less. The limit is rounded down, by less than 2^-24. So a reading that's
   over its limit by any amount is still over. What each float decodes to, and which is the next one
   down, are only tested, on every finite 16-bit float.
-- **Packing.** `pack` opens every file that it's given, and saves only when the row on every line
-  that it read is in the run. That those lines are all of a file's lines, and that the command line's
-  arguments are passed on, are only tested.
+- **Packing.** `pack` opens every file that it's given, and saves only when no line that it read
+  was bad and every row is in the run. It's only tested that those lines are all of a file's lines,
+  that the run has nothing else, that a good run is never refused, and that the command line's
+  arguments are passed on.
 - **Appending.** In the new file, each segment has all that it had, then the run's readings, and no
   others. A run overlaps just when a reading isn't later than one that its segment had. The file is
   replaced in one update, and no other code changes a file.
