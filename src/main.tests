@@ -83,6 +83,37 @@ test "a run that's refused leaves the log as it was" with scenarios {
   })
 }
 
+fn cut_short(source: Str, line_number: Int) -> CommandResult {
+  refused("{source}: line {line_number}: the last line has no line ending, so it may be cut short")
+}
+
+test "a file that the logger is still writing is refused until its line is finished"
+    with scenarios {
+  live = """
+    time,segment,temperature,limit
+    2027-01-04T09:00:00Z,T-01,41.2,70
+    2027-01-04T09:01:00Z,T-01,41.3,7
+    """
+
+  with_tool(() => {
+    write_file("live.csv", live)
+    expect run_command("pack log live.csv") == cut_short("live.csv", 3)
+    expect read_file_bytes("log") is none
+    expect run_command("pack log", input: live + "0\n")
+      == printed("packed 2 readings, and the log has 2\n")
+
+    // The freezer's limit is -18, so this would hide an excursion.
+    freezer = "2027-01-04T09:02:00Z,T-01,75,70\n2027-01-04T09:02:00Z,Freezer,-12,-1"
+    expect run_command("pack log", input: freezer) == cut_short("standard input", 2)
+    expect run_command("dump log") == printed("""
+      time,segment,temperature,limit
+      2027-01-04T09:00:00Z,T-01,41.21875,70
+      2027-01-04T09:01:00Z,T-01,41.3125,70
+
+      """)
+  })
+}
+
 test "a file that isn't a log is never overwritten" with scenarios {
   with_tool(() => {
     expect run_command("pack monday tuesday") == refused("monday: it isn't a tray heat log")
