@@ -148,17 +148,23 @@ table Line | template: Str {
 // A file as some logger or spreadsheet might save it. It may have no lines.
 data Export { has_mark: Bool, has_crlf: Bool, lines: List<Line> }
 
+// Its rows are a minute apart, and `count` is how many have been written so far.
+fn Export.contents(self, edit count: Int) -> Text {
+  var contents = if @has_mark { "\u{feff}" } else { "" }
+  for line in @lines {
+    contents.add(line.template.replace("TIME", timestamp.text(60 * count)))
+    contents.add(if @has_crlf { "\r\n" } else { "\n" })
+    if line is :bare_row | :spaced { count += 1 }
+  }
+
+  contents
+}
+
 test "piping files in gives the same log as naming them" (exports: List<Export>) with scenarios {
   with_tool(() => {
     var arguments = "pack named", joined = "", count = 0
     for i, export in exports {
-      var contents = if export.has_mark { "\u{feff}" } else { "" }
-      for line in export.lines {
-        contents.add(line.template.replace("TIME", timestamp.text(60 * count)))
-        contents.add(if export.has_crlf { "\r\n" } else { "\n" })
-        if line is :bare_row | :spaced { count += 1 }
-      }
-
+      contents = export.contents(edit count)
       write_file("file{i}", contents)
       arguments.add(" file{i}")
       joined.add(contents)
@@ -170,6 +176,60 @@ test "piping files in gives the same log as naming them" (exports: List<Export>)
     expect run_command("pack piped", input: joined) == summary
     expect read_file_bytes("piped") == read_file_bytes("named")
   })
+}
+
+// Where an input may be among a run's others.
+table Place | arguments: Str         | source: Str {
+  alone     | "input"                | "input"
+  first     | "input monday"         | "input"
+  middle    | "monday input tuesday" | "input"
+  last      | "monday input"         | "input"
+  piped     | ""                     | "standard input"
+  dash      | "monday - tuesday"     | "standard input"
+}
+
+// Packs the input into a log that starts as `before`, and returns what happened and the log's
+// bytes.
+fn Place.pack(self, input: [u8], log: Str, before: List<u8>?) -> (CommandResult, List<u8>?) {
+  if before is some(bytes) { write_file(log, bytes) }
+  write_file("input", input)
+  (run_command("pack {log} {@arguments}".trim(), input: input), read_file_bytes(log))
+}
+
+fn check_cut(input: [u8], place: Place, has_log: Bool) {
+  whole_lines = input[..(input.find_last('\n') else -1) + 1]
+  rest = input[whole_lines.size..]
+  visible = (rest.strip_prefix("\u{feff}") else rest).trim()
+  with_tool(() => {
+    if has_log { expect run_command("pack log elsewhere").exit_code == 0 }
+    before = read_file_bytes("log")
+    (outcome, after) = place.pack(input, "cut", before)
+    if visible.is_empty() or visible == Line.names.template or visible == Line.quoted.template {
+      expect outcome.exit_code == 0
+      expect (outcome, after) == place.pack(whole_lines, "whole", before)
+    } else {
+      expect outcome == cut_short(place.source, whole_lines.count(byte => byte == '\n') + 1)
+      expect after == before
+    }
+  })
+}
+
+test "wherever an input is cut, the run is refused unless all that's left over is skipped" (
+  export: Export,
+  cut: Size,
+  place: Place,
+  has_log: Bool,
+) with scenarios {
+  var count = 0
+  contents = export.contents(edit count)
+  check_cut(contents.bytes[..cut % (contents.size + 1)], place, has_log)
+}
+
+test "every cut of each kind of line is refused or skipped" with scenarios {
+  var count = 0
+  export = Export { has_mark: true, has_crlf: each(false, true), lines: copy Line.all }
+  contents = export.contents(edit count) + `2027-01-04T09:00:00Z,"Kühlraum, 2",-12,-18` + "\n"
+  check_cut(contents.bytes[..each(0..contents.size + 1)], :middle, true)
 }
 
 test "after a kill, a power cut or a disk error, a run is all there or not at all" (has_log: Bool)
