@@ -1,10 +1,6 @@
 # Notes
 
 ## Open questions about the spec
-- **Should a last line with no line ending be packed?** We pack it, since CSV allows that. But if the
-  logger is still writing, a limit of 70 may be read as 7, which leaves a false excursion in the log.
-  A limit of -18 read as -1 could hide a real one. Refusing such a line would be safe, but would also
-  refuse whole files that end that way.
 - **Should a time far in the future be refused?** We accept it. After one row dated 2072 for 2027,
   every later run that has that segment is refused, until the log is rebuilt from a `dump` without
   that row. Refusing it would mean trusting this computer's clock.
@@ -31,6 +27,8 @@
 5. The record count in the header always matches the records present.
 6. A run is added whole or not at all, and never costs me a reading that was already in the log.
 7. A damaged log is refused, and is never reported as all clear.
+8. No reading is ever packed from a line that has no line ending, wherever the input was cut.
+9. A refused run leaves the log exactly as it was, and creates none.
 
 ## Other rules
 - Times are kept to the second and printed in UTC. A fraction of a second is dropped, so a segment
@@ -43,6 +41,8 @@
 - The columns' order is fixed. Blank lines and rows of column names are skipped wherever they are.
   Cells may be quoted but can't span lines, and spaces around them are dropped. A byte-order mark is
   skipped at the start of any line, so files can be joined.
+- A last line with no line ending is called cut short, whatever else is wrong with it. A bad line
+  before it is still the one that's reported.
 - A number with an exponent, such as 1e3, is refused.
 - Segment names are compared exactly, and can't be blank or have control characters. Only ASCII
   spaces are dropped, so a no-break space makes another name. The report sorts names by their bytes,

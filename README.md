@@ -29,6 +29,16 @@ Build it with `stet build -o tmp/trayheat`, and put that file on your PATH.
 - `report LOG` lists each excursion, from its first reading over the limit to the next that isn't.
 - `dump LOG` prints the packed readings as CSV.
 
+Every row needs a line ending, which is LF or CR LF. If the last line of a file or of standard input
+has none, the logger may still be writing it, so `pack` refuses the whole run. Only a line that's
+blank or has the column names may go without. If you know that a file is whole, add the ending:
+
+    $ printf 2027-01-04T09:04:00Z,T-01,41.3,70 > whole.csv
+    $ trayheat pack trays.thl whole.csv
+    trayheat: whole.csv: line 1: the last line has no line ending, so it may be cut short
+    $ { cat whole.csv && echo; } | trayheat pack trays.thl
+    packed 1 reading, and the log has 6
+
 Times are RFC 3339, with a zone. Temperatures and limits are decimals from -65504 to 65504, both in
 the same unit. The exit code is 1 if the readings or the log are refused, 2 for a wrong command line
 or a file that can't be read or written, and otherwise 0, even if segments are flagged.
@@ -42,10 +52,12 @@ The file's format is at the top of [src/log_format.stet](src/log_format.stet).
 ## What's proved
 These hold whenever the code returns. Together they follow a reading from its line of CSV, through
 the file, to the printed report. [src/meaning.stet](src/meaning.stet) says what a line means.
-- **Reading a row.** A line that has a time, a name and two numbers in range is accepted, unless the
-  name is bad or the time isn't later than its segment's last. A line that's blank or has the column
-  names is skipped, and any other is refused. A number is read exactly, with its sign and any number
-  of places. That spaces outside a cell's quotes are dropped is only tested.
+- **Line endings.** A line that's read has its LF unless the input ended first. One with no LF adds
+  no reading, and stops the run from being saved unless it's blank or has the column names.
+- **Reading a row.** A whole line that has a time, a name and two numbers in range is accepted,
+  unless the name is bad or the time isn't later than its segment's last. A line that's blank or has
+  the column names is skipped, and any other is refused. A number is read exactly, with its sign and
+  any number of places. That spaces outside a cell's quotes are dropped is only tested.
 - **Rounding.** A packed reading decodes to no less than the number that was written, and the float
   one step down decodes to less. The limit is rounded down, by less than 2^-24. So a reading that's
   over its limit by any amount is still over. What each float decodes to, and which is the next one

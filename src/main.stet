@@ -42,7 +42,7 @@ fn pack(log_file: cli.File, files: [cli.FileOrDash]) {
     }
   }
 
-  // What's saved has the row on every line that was read, and no bad line was passed over.
+  // What's saved has the row on every line that was read, and no line was bad or cut short.
   claim before save(saved_to, saved) { saved_to == log_file and has_lines_read(saved) }
   claim if succeeds { save returned _ }
 
@@ -98,7 +98,7 @@ fn save(log_file: cli.File, run: HeatLog) -> Size {
   total
 }
 
-// The lines that an input had. They're only for claims, and take no memory.
+// The lines that an input had, with their endings. They're only for claims, and take no memory.
 type Lines = ProofOnly<List<List<u8>>>
 
 fn note(edit lines: Lines, line: [u8]) { lines = proof_only(lines + [line]) }
@@ -107,27 +107,51 @@ fn read_rows(edit run: HeatLog, take input: io.Reader) -> Lines {
   claim if succeeds { meaning.has_lines(run, result) and run.extends(old run) }
 
   // It doesn't stop before the input's end.
-  claim if succeeds { io.Reader.each_line returned _ }
+  claim if succeeds { last io.Reader.fill(_, wanted) returned 0 and wanted > 0 }
 
-  source = input.name
   var line_number = 0
   var lines: Lines = proof_only([])
-  input.each_line(line => {
+  while buffer_line(edit input) is some(size) {
     invariant meaning.has_lines(run, lines) and run.extends(old run)
 
+    line = input.buffered()[..size]
     note(edit lines, line)
     line_number += 1
-    rows.add_line(edit run, line) catch problem {
+    rows.add_raw_line(edit run, line) catch problem {
       reason = match problem {
         rows.BadRow(bad) => "{bad.message}"
         Overlap(overlap) => describe(overlap)
       }
 
-      fail Refused { message: "{source}: line {line_number}: {reason}" }
+      fail Refused { message: "{input.name}: line {line_number}: {reason}" }
     }
-  })
+
+    input.skip(size)
+  }
 
   lines
+}
+
+// Buffers the next line, and returns its size with its ending, or none at the input's end.
+// io.Reader.each_line drops the endings, so it can't show whether the last line had one.
+fn buffer_line(edit input: io.Reader) -> Size? {
+  // It's just one line, and has its LF unless the input ended first.
+  claim if succeeds and result is some(size) {
+    0 < size <= input.buffered().size
+      and not input.buffered()[..size - 1].has('\n')
+      and (input.buffered()[size - 1] == '\n'
+        or last io.Reader.fill(_, wanted) returned got and got == size and got < wanted)
+  }
+
+  var searched: Size = 0
+  while input.fill(searched + 1) > searched {
+    invariant searched <= input.buffered().size and not input.buffered()[..searched].has('\n')
+
+    if input.buffered()[searched..].find('\n') is some(at) { return searched + at + 1 }
+    searched = input.buffered().size
+  }
+
+  if searched > 0 { searched } else { none }
 }
 
 // Whether the log has the row on every line that has been read so far.

@@ -74,9 +74,10 @@ test "a run that's refused leaves the log as it was" with scenarios {
     expect run_command("pack log tuesday tuesday") == refused(
       "tuesday: line 1: segment T-02: the reading at 2027-01-05T09:00:00Z isn't later than the one at 2027-01-05T09:00:00Z"
     )
-    expect run_command("pack log", input: tuesday + "2027-01-05T09:01:00Z,T-02,hot,70") == refused(
-      "standard input: line 3: the temperature must be a decimal number from -65504 to 65504"
-    )
+    expect run_command("pack log", input: tuesday + "2027-01-05T09:01:00Z,T-02,hot,70\n")
+      == refused(
+        "standard input: line 3: the temperature must be a decimal number from -65504 to 65504"
+      )
     expect run_command("pack log tuesday absent")
       == CommandResult { exit_code: 2, stderr: "trayheat: absent: no such file or folder\n" }
     expect read_file_bytes("log") == before
@@ -111,6 +112,60 @@ test "a file that the logger is still writing is refused until its line is finis
       2027-01-04T09:01:00Z,T-01,41.3125,70
 
       """)
+  })
+}
+
+test "a CR alone isn't a line ending, even in a file that isn't the last" with scenarios {
+  with_tool(() => {
+    write_file("first.csv", "2027-01-04T09:00:00Z,T-01,41,70\r\n2027-01-04T09:01:00Z,T-01,42,70\r")
+    write_file("second.csv", "2027-01-04T09:02:00Z,T-01,43,70\r\n")
+    expect run_command("pack log first.csv second.csv") == cut_short("first.csv", 2)
+  })
+}
+
+test "a line with no ending is called cut short, whatever else is wrong with it" with scenarios {
+  last = each(
+    "2027-01-04T09:0",
+    "time,segment,temperature,limi",
+    "2027-01-04T09:00:00Z,T-01,41,70",  // It overlaps the row before it.
+    "2027-01-04T09:01:00Z,,41,70",
+    "2027-01-04T09:01:00Z,T-01,hot,70",
+  )
+
+  with_tool(() => {
+    expect run_command("pack log", input: "2027-01-04T09:00:00Z,T-01,41,70\n{last}")
+      == cut_short("standard input", 2)
+  })
+}
+
+test "a bad line is reported before a later one that's cut short" with scenarios {
+  input = "2027-01-04T09:00:00Z,T-01,95C,70\n2027-01-04T09:01:00Z,T-01,41,7"
+  with_tool(() => {
+    expect run_command("pack log", input: input) == refused(
+      "standard input: line 1: the temperature must be a decimal number from -65504 to 65504"
+    )
+  })
+}
+
+test "a last line that's blank or has the column names needs no ending" with scenarios {
+  with_tool(() => {
+    write_file("spaces.csv", "2027-01-04T09:00:00Z,T-01,41,70\r\n  ")
+    write_file("names.csv", "2027-01-04T09:01:00Z,T-01,42,70\ntime,segment,temperature,limit")
+    write_file("empty.csv", "")
+    expect run_command("pack log spaces.csv names.csv empty.csv")
+      == printed("packed 2 readings, and the log has 2\n")
+  })
+}
+
+test "a line is whole though it takes several reads, even if they part its CR and LF"
+    with scenarios {
+  size = each(4094, 4095, 4096, 4097, 200_000)  // The first read is of 4,096 bytes.
+  line = "2027-01-04T09:00:00Z,T-01,41,70".pad_start(size)
+  with_tool(() => {
+    write_file("long", line)
+    expect run_command("pack log long") == cut_short("long", 1)
+    write_file("long", "{line}\r\n{elsewhere}")
+    expect run_command("pack log long") == printed("packed 2 readings, and the log has 2\n")
   })
 }
 

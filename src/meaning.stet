@@ -97,8 +97,19 @@ pub spec fn has_line(log: HeatLog, line: [u8]) -> Bool {
   }
 }
 
+// The line without its LF or CR LF, if it has one.
+pub spec fn whole_line(raw: [u8]) -> [u8]? {
+  if raw.ends_with("\r\n") { return raw[..raw.size - 2] }
+  if raw.ends_with("\n") { raw[..raw.size - 1] } else { none }
+}
+
+// The same as has_line, for a line as the input has it. If it has no ending, it must be skipped.
+pub spec fn has_raw_line(log: HeatLog, raw: [u8]) -> Bool {
+  if whole_line(raw) is some(line) { has_line(log, line) } else { is_skipped(raw) }
+}
+
 pub spec fn has_lines(log: HeatLog, lines: [List<u8>]) -> Bool {
-  every line in lines { has_line(log, line) }
+  every raw in lines { has_raw_line(log, raw) }
 }
 
 // However little a row was over its limit, it's still over once it's packed.

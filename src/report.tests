@@ -3,7 +3,7 @@ import ./temperature { Temperature, exact_text }
 
 fn report_of(lines: [Str]) -> Text {
   var log = HeatLog.new()
-  for line in lines { rows.add_line(edit log, line) }
+  for line in lines { rows.add_raw_line(edit log, "{line}\n") }
   text(log)
 }
 

@@ -10,6 +10,7 @@ import ./timestamp { Seconds }
 const columns: [Str; 4] = ["time", "segment", "temperature", "limit"]
 
 pub table BadRow  | message: Str {
+  cut_short       | "the last line has no line ending, so it may be cut short"
   not_utf8        | "the line isn't UTF-8"
   bad_quotes      | "a quote is misplaced or isn't closed"
   wrong_cells     | "expected four cells: time,segment,temperature,limit"
@@ -19,8 +20,44 @@ pub table BadRow  | message: Str {
   bad_limit       | "the limit must be a decimal number from -65504 to 65504"
 }
 
+// Takes a line as the input has it, with its LF or CR LF. Only that shows that the line is whole.
+pub fn add_raw_line(edit log: HeatLog, raw: [u8]) fails BadRow | Overlap {
+  // Nothing is packed from a line with no ending, and it's refused unless it would be skipped.
+  claim if not raw.ends_with("\n") {
+    succeeds == meaning.is_skipped(raw) and identical(log, old log)
+  }
+
+  // A line that has its ending is judged by what comes before that.
+  claim if meaning.whole_line(raw) is some(line) {
+    succeeds == match meaning.row_in(line) {
+      some(row) => row.can_follow(old log)
+      none => meaning.is_skipped(line)
+    }
+  }
+
+  claim if succeeds { meaning.has_raw_line(log, raw) and log.extends(old log) }
+
+  before_lf = raw.strip_suffix("\n") else {
+    if is_skipped(raw) { return }
+    fail BadRow.cut_short
+  }
+
+  whole = before_lf.strip_suffix("\r") else before_lf
+  prove meaning.whole_line(raw) == whole
+  add_line(edit log, whole)
+}
+
+// Tries the line on an empty log, where a line that's skipped is accepted and adds nothing.
+fn is_skipped(line: [u8]) -> Bool {
+  claim result == meaning.is_skipped(line)
+
+  var trial = HeatLog.new()
+  add_line(edit trial, line) catch _ { return false }
+  trial.segments.is_empty()
+}
+
 // Packs the line's reading into the log. A blank line or a row of column names adds nothing.
-pub fn add_line(edit log: HeatLog, line: [u8]) fails BadRow | Overlap {
+fn add_line(edit log: HeatLog, line: [u8]) fails BadRow | Overlap {
   // A row is accepted unless its name is bad or it's out of order, and is then in the log.
   claim if meaning.row_in(line) is some(row) {
     succeeds == row.can_follow(old log) and if succeeds { row.was_added(old log, log) }
@@ -32,6 +69,9 @@ pub fn add_line(edit log: HeatLog, line: [u8]) fails BadRow | Overlap {
   }
 
   claim if succeeds { meaning.has_line(log, line) and log.extends(old log) }
+
+  // A caller's claims need this to speak of can_follow, since a proof's text has no size limit.
+  claim if meaning.row_in(line) is some(row) { row.name.size <= Size.max_items() }
 
   text = without_marks(line).utf8() else fail BadRow.not_utf8
   if text.has('"') {
