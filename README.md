@@ -49,6 +49,22 @@ or a further run then takes 0.2 seconds. That needs 220 MB of memory, or about 1
 wavers at every reading. A report also needs about 120 bytes for each excursion.
 The file's format is at the top of [src/log_format.stet](src/log_format.stet).
 
+## Removing a wrong row
+Times aren't checked against this computer's clock. So a row dated 2072 for 2027 is packed, and then
+every run that has its segment is refused. To rebuild the log without that row, name it by its
+segment and its time in UTC, as `dump` prints them. No other `pack` may be running, and rebuilt.thl
+mustn't exist yet.
+
+    $ echo 2072-01-04T09:05:00Z,T-01,41.4,70 | trayheat pack trays.thl
+    packed 1 reading, and the log has 7
+    $ trayheat dump trays.thl > all.csv &&
+        grep -v '^2072-01-04T09:05:00Z,T-01,' all.csv > kept.csv &&
+        trayheat pack rebuilt.thl kept.csv &&
+        mv rebuilt.thl trays.thl
+    packed 6 readings, and the log has 6
+    $ echo 2027-01-04T09:05:00Z,T-01,41.4,70 | trayheat pack trays.thl
+    packed 1 reading, and the log has 7
+
 ## What's proved
 These hold whenever the code returns. Together they follow a reading from its line of CSV, through
 the file, to the printed report. [src/meaning.stet](src/meaning.stet) says what a line means.
@@ -91,4 +107,6 @@ the file, to the printed report. [src/meaning.stet](src/meaning.stet) says what 
 - That damage changes the checksum, for each flipped bit and each cut of a small log. The checksum is
   checked each time that a log is read. A file that has a true checksum, but that `pack` didn't
   write, is tested to be refused or to give a sound log.
+- That an input which is cut at any byte leaves the log as it was, or packs just its whole lines if
+  the rest is skipped. A script runs the commands on this page, and checks what they print.
 - Which names are bad, the messages and the exit codes, and that the code never panics or loops forever.
