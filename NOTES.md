@@ -1,23 +1,7 @@
 # Notes
 
 ## Open questions about the spec
-- **Should a time far in the future be refused?** We accept it. After one row dated 2072 for 2027,
-  every later run that has that segment is refused, until the log is rebuilt from a `dump` without
-  that row. Refusing it would mean trusting this computer's clock.
-- **May a reading that is at its limit, or just under it, be flagged?** The spec only forbids missing
-  one that is over. A limit such as 70.3 lies between two 16-bit floats, so 70.29, 70.3 and 70.31 are
-  all packed as 70.3125. We flag all three, and mark an excursion whose peak is no higher as "within
-  rounding of the limit". Two cases get no mark:
-  - Such readings also lengthen a real excursion. A minute at 75 and then ten hours at 70.26 are shown
-    as over 70.3 for all of that time. The report could say how much of the time is in doubt.
-  - A limit less than 2^-24 above a float, such as 70.00000001, is kept as that float. So a reading
-    of 70.00000001 is shown as over 70. Marking it would need the log to keep more of the limit.
-- **How long is an excursion if the logger was off during it?** We count the gap, since nothing shows
-  that the segment cooled.
-- **Does a logger write a code such as -999 when a sensor fails?** We take it as a temperature, so it
-  ends an excursion. An empty temperature refuses the run.
-- **What if a run overlaps what the log already has?** We refuse the whole run, rather than guess
-  which readings are repeats.
+None.
 
 ## Rules that must always hold
 1. A packed reading is never lower than what was measured, and is less than one 16-bit step higher.
@@ -33,11 +17,24 @@
 ## Other rules
 - Times are kept to the second and printed in UTC. A fraction of a second is dropped, so a segment
   can't have two readings in one second. A leap second counts as the second after it.
+- A time far in the future is accepted, since this computer's clock isn't trusted.
+- A run that overlaps the log is refused whole, with no guess at which readings are repeats.
+- A sensor's failure code, such as -999, is taken as a temperature, so it ends an excursion. An empty
+  temperature refuses the run.
 - Every row has its own limit, and is judged by it. A change of limit ends an excursion, and starts a
   new one if the segment is still over.
 - An excursion that's still going at the segment's last reading ends there, and is marked so. Its
   duration may be 0:00:00.
+- Time that the logger was off during an excursion counts toward it.
 - A limit isn't rounded to 16 bits. It's kept to 2^-24 of a degree, rounded down.
+- A reading at or just under its limit may be flagged, which errs toward derating. A limit such as
+  70.3 lies between two 16-bit floats, so 70.29, 70.3 and 70.31 are all packed as 70.3125, and all
+  are flagged. An excursion whose peak is no higher is marked "within rounding of the limit". Two
+  cases get no mark:
+  - Such readings may lengthen a real excursion. A minute at 75 and then ten hours at 70.26 are shown
+    as over 70.3 for all of that time.
+  - A limit less than 2^-24 above a float, such as 70.00000001, is kept as that float. So a reading
+    of 70.00000001 is shown as over 70.
 - The columns' order is fixed. Blank lines and rows of column names are skipped wherever they are.
   Cells may be quoted but can't span lines, and spaces around them are dropped. A byte-order mark is
   skipped at the start of any line, so files can be joined.
