@@ -13,6 +13,11 @@ None.
 7. A damaged log is refused, and is never reported as all clear.
 8. No reading is ever packed from a line that has no line ending, wherever the input was cut.
 9. A refused run leaves the log exactly as it was, and creates none.
+10. A survey lists every segment with a reading over its limit in the period to derate, whatever
+    `--join` and `--gap` are.
+11. No time over a limit is lost or counted twice: surveys of adjoining periods that cover the log
+    add up to each segment's total in `report`.
+12. A survey always names a segment that went unread in the period for longer than `--gap`.
 
 ## Other rules
 - Times are kept to the second and printed in UTC. A fraction of a second is dropped, so a segment
@@ -47,3 +52,25 @@ None.
 - `pack` replaces the whole file, so it needs room for a second copy, and another hard link to the
   log keeps the old readings. It refuses an existing file that isn't a log, even an empty one.
 - If `pack` can't print its summary, it exits with 2 and says that the run was saved.
+
+### Surveys
+- A fraction of a second is dropped from `--from` and `--to`, as in a row, before they're compared.
+- A reading stands from its time until its segment's next, and the last stands only at its own time.
+  An excursion is listed if any of its readings over the limit stands in the period, and its peak is
+  the highest of those.
+- An excursion that ends exactly at `--to` isn't cut, and keeps its own ending's mark. That's so even
+  if it ends at a last reading that's still over, though that reading doesn't count toward the peak.
+- Excursions are joined after they're cut, and never across one with another limit. A joined line has
+  their highest peak and the last's ending, and that peak decides "within rounding".
+- A gap runs from a reading, or the period's start, to the next reading, or the period's end. Only
+  the part that's in the period is measured against `--gap`. Every segment in the log is checked, even
+  one that was first read after the period.
+- A line is marked "has a gap" if it shares more than an instant with one of its segment's gaps, even
+  in the cool time between excursions that were joined.
+- Marks come in this order: joined, began earlier, has a gap, within rounding, the ending. "Went on
+  later" takes the place of the ending's mark.
+- A section's heading counts its lines. Segments with the same time over go by name, and gaps go by
+  name and then time. The last line always has both parts, and counts all the log's segments. Counts
+  have commas, as in "(1,100 joined)".
+- A survey is refused if the log is empty, or if the period is wholly before the log's earliest
+  reading or after its latest. A period that falls between two readings is surveyed.
