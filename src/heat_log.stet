@@ -1,5 +1,6 @@
 // The readings of every segment, as they're held in memory.
 import ./segment { Reading, Segment }
+import ./timestamp { Seconds }
 
 // A name is printed as it is, so it can't have control characters.
 pub type Name = Text where not it.is_blank() and not it.chars.any(c => c.is_unsafe_to_print())
@@ -34,6 +35,19 @@ pub fn HeatLog.record_count(self) -> Size {
   var count = 0
   for _, each in @segments { count += each.packed.size }
   count
+}
+
+// Returns the times of the earliest and the latest reading of any segment, or none if there are no
+// readings.
+pub fn HeatLog.time_range(self) -> (Seconds, Seconds)? {
+  var range: (Seconds, Seconds)? = none
+  for _, each in @segments {
+    (first, last) = each.time_range() else continue
+    (earliest, latest) = range else (first, last)
+    range = (min(earliest, first), max(latest, last))
+  }
+
+  range
 }
 
 // Adds a reading to the segment `name`, which may be new.

@@ -50,6 +50,12 @@ pub fn Segment.new() -> Segment {
   Segment {}
 }
 
+// Returns the times of the first and the last reading, or none if there are no readings.
+pub fn Segment.time_range(self) -> (Seconds, Seconds)? {
+  first = try @runs.first()
+  (origin + first.gap, @last_time)
+}
+
 // Rebuilds a segment from its parts. Returns none unless the runs stand for just that many
 // readings, and end by the year 9999.
 pub fn Segment.of_runs(take runs: List<Run>, take packed: List<Packed>) -> Segment? {

@@ -1,0 +1,28 @@
+// The stretch of time that a survey is about.
+import ./heat_log { HeatLog }
+import ./timestamp { Seconds }
+
+// It includes `start`. It includes `end` only if that's the log's latest reading, and wasn't
+// chosen.
+pub data Period { start: Seconds, end: Seconds, includes_end: Bool }
+  where start < end or (start == end and includes_end)
+
+// Returns the period from `from` until just before `to`. Without those, it runs from the log's
+// earliest reading to its latest. Returns none if it's wholly before or after the log's readings.
+pub fn choose(log: HeatLog, from: Seconds?, to: Seconds?) -> Period? {
+  require are_in_order(from, to)
+
+  (earliest, latest) = try log.time_range()
+  if from is some(start) and start > latest { return none }
+  if to is some(end) and end <= earliest { return none }
+  Period { start: from else earliest, end: to else latest, includes_end: to is none }
+}
+
+pub fn are_in_order(from: Seconds?, to: Seconds?) -> Bool {
+  if from is some(start) and to is some(end) { start < end } else { true }
+}
+
+// The last whole second that's in the period.
+pub fn Period.last_second(self) -> Seconds {
+  if @includes_end { @end } else { @end - 1 }
+}
