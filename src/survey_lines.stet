@@ -1,0 +1,75 @@
+// Turns a segment's excursions into a survey's lines, by cutting them to the period and joining
+// those that are close together.
+import ./excursions { Excursion }
+import ./packing
+import ./period { Period }
+import ./segment { Reading }
+import ./temperature { Temperature }
+import ./timestamp { Seconds }
+
+// One or more excursions, as far as they're in the period.
+pub data Line {
+  // It has the first's start, the last's end and ending, and their highest peak.
+  outline: Excursion,
+  seconds_over: Int,  // This leaves out the cool time between them.
+  count: Int = 1,
+  began_earlier: Bool = false,
+  went_on_later: Bool = false,
+}
+
+// Excursions are joined if they're at most `join` seconds apart.
+pub fn find(readings: [Reading], period: Period, join: Size) -> List<Line> {
+  var lines = List<Line>()
+  for excursion in excursions.find(readings) {
+    next = cut(excursion, readings, period) else continue
+    if lines.last() is some(last) and last.reaches(next, join) {
+      lines[lines.size - 1] = last.joined_to(next)
+    } else {
+      lines.push(next)
+    }
+  }
+
+  lines
+}
+
+// Returns none unless one of the excursion's readings over the limit stands in the period.
+fn cut(excursion: Excursion, readings: [Reading], period: Period) -> Line? {
+  // The reading that ends an excursion isn't part of it, unless it's the last and is still over.
+  last_over = if excursion.ending is :ongoing { excursion.end } else { excursion.end - 1 }
+  (start, last) = (max(excursion.start, period.start), min(last_over, period.last_second()))
+  if start > last { return none }
+
+  is_whole = start == excursion.start and last == last_over
+  peak = if is_whole { excursion.peak } else { highest(readings, start, last) }
+  end = min(excursion.end, period.end)
+  Line {
+    outline: Excursion { ..excursion, start, end, peak },
+    seconds_over: end - start,
+    began_earlier: excursion.start < start,
+    went_on_later: excursion.end > end,
+  }
+}
+
+// Returns the highest reading that stands at any time from `start` to `last`, inclusive.
+fn highest(readings: [Reading], start: Seconds, last: Seconds) -> Temperature {
+  from = readings.partition_point(reading => reading.time <= start) - 1
+  to = readings.partition_point(reading => reading.time <= last)
+  var peak = packing.decode(readings[from].packed)
+  for reading in readings[from..to] { peak = max(peak, packing.decode(reading.packed)) }
+  peak
+}
+
+fn Line.reaches(self, next: Line, join: Size) -> Bool {
+  next.outline.limit == @outline.limit and next.outline.start - @outline.end <= join
+}
+
+fn Line.joined_to(self, next: Line) -> Line {
+  peak = max(@outline.peak, next.outline.peak)
+  Line {
+    outline: Excursion { ..next.outline, start: @outline.start, peak },
+    seconds_over: @seconds_over + next.seconds_over,
+    count: @count + next.count,
+    began_earlier: @began_earlier,
+    went_on_later: next.went_on_later,
+  }
+}
