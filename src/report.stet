@@ -3,8 +3,7 @@ import ./excursions { Excursion }
 import ./heat_log { HeatLog }
 import ./meaning
 import ./segment { Reading, Segment }
-import ./temperature
-import ./timestamp
+import ./wording
 
 data Flagged { name: Str, excursions: List<Excursion> }
 
@@ -110,9 +109,8 @@ fn section(flagged: Flagged) -> Text {
   claim result.starts_with("{flagged.name}: ")
   claim every excursion in flagged.excursions { has_line(result, excursion) }
 
-  count = flagged.excursions.size.with_noun("excursion", "excursions")
   total = flagged.excursions.sum(excursion => excursion.end - excursion.start)
-  var out = "{flagged.name}: {count}, {duration_text(total)} in all\n"
+  var out = wording.heading(flagged.name, flagged.excursions.size, total)
   for at, excursion in flagged.excursions {
     invariant every earlier in flagged.excursions[..at] { has_line(out, earlier) }
 
@@ -124,24 +122,11 @@ fn section(flagged: Flagged) -> Text {
 }
 
 fn excursion_line(excursion: Excursion) -> Text {
-  var out = ""
-  out.add("  {timestamp.text(excursion.start)} to {timestamp.text(excursion.end)}")
-  out.add("  {duration_text(excursion.end - excursion.start)}")
-  out.add("  peak {temperature.exact_text(excursion.peak)}")
-  out.add(", limit {temperature.limit_text(excursion.limit)}")
-  if excursion.may_be_rounding() { out.add(" (within rounding of the limit)") }
-  out.add(match excursion.ending {
-    :cooled => "\n"
-    :limit_changed => " (until the limit changed)\n"
-    :ongoing => " (still over at the last reading)\n"
-  })
-
+  var out = wording.figures(excursion, excursion.end - excursion.start)
+  if excursion.may_be_rounding() { out.add(wording.rounding_mark) }
+  out.add(wording.ending_mark(excursion.ending))
+  out.add("\n")
   out
-}
-
-// Writes hours, minutes and seconds, as in 26:05:00.
-fn duration_text(seconds: Int) -> Text {
-  "{seconds / 3600}:{(seconds / 60 % 60).zero_pad(2)}:{(seconds % 60).zero_pad(2)}"
 }
 
 spec fn has_section(page: [u8], flagged: Flagged) -> Bool {
