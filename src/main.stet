@@ -6,9 +6,11 @@ import system
 import ./heat_log { HeatLog, Overlap }
 import ./log_format
 import ./meaning
+import ./period
 import ./report
 import ./rows
-import ./timestamp
+import ./survey
+import ./timestamp { Seconds }
 
 // Packs cable tray temperatures into a log, and reports the segments to derate.
 data Options { command: Command }
@@ -18,10 +20,41 @@ type Command =
   | pack(log: cli.File, files: List<cli.FileOrDash>)
   // list the segments that went over their limits, and when
   | report(log: cli.File)
+  // list a period's segments to derate, worst first, and its gaps
+  | survey(log: cli.File, SurveyOptions)
   // print every packed reading as CSV
   | dump(log: cli.File)
 
 Options is cli.Cli { command as "COMMAND" }
+
+data SurveyOptions {
+  from: Time?,             // start here, and not at the earliest reading
+  to: Time?,               // stop just before this, and not at the latest reading
+  join: JoinMinutes = 30,  // join excursions that are at most this far apart
+  gap: GapMinutes = 5,     // list the stretches with no reading that are longer than this
+} where period.are_in_order(from?.seconds, to?.seconds), "--from has to be before --to"
+
+SurveyOptions is cli.Cli {
+  from as "--from TIME", to as "--to TIME", join as "--join MINUTES", gap as "--gap MINUTES"
+}
+
+const max_minutes = 100_000
+
+type JoinMinutes = Int where 0 <= it <= max_minutes
+type GapMinutes = Int where 1 <= it <= max_minutes
+
+// A time on the command line, which is read just as a row's is.
+data Time { seconds: Seconds }
+
+Time is Shown {
+  fn text(self) -> Text { timestamp.text(@seconds) }
+}
+
+Time is FromText {
+  misfit = "has to be a time with a zone, such as 2027-01-07T09:30:00Z"
+
+  fn read(text: Str) -> Time? { Time { seconds: try timestamp.parse(text) } }
+}
 
 // The readings or the log can't be used as they are.
 type Refused { message: Text }
@@ -178,6 +211,14 @@ fn print_report(log_file: cli.File) {
   io.write_stdout(report.text(load(log_file)))
 }
 
+fn print_survey(log_file: cli.File, options: SurveyOptions) {
+  log = load(log_file)
+  chosen = period.choose(log, options.from?.seconds, options.to?.seconds)
+    else fail Refused { message: "{log_file}: no readings in that period" }
+  tolerance = survey.Tolerance { join_seconds: 60 * options.join, gap_seconds: 60 * options.gap }
+  io.write_stdout(survey.text(log, chosen, tolerance))
+}
+
 fn load(log_file: cli.File) -> HeatLog { decode(log_file, io.read(log_file.path())) }
 
 fn decode(log_file: cli.File, bytes: [u8]) -> HeatLog {
@@ -198,6 +239,7 @@ fn dispatch(command: Command) {
   match command {
     :pack(log_file, files) => pack(log_file, files)
     :report(log_file) => print_report(log_file)
+    :survey(log_file, options) => print_survey(log_file, options)
     :dump(log_file) => {
       log = load(log_file)
       io.with_stdout(add => rows.write(log, add))

@@ -346,7 +346,7 @@ test "a missing or damaged log gets no report" with scenarios {
     expect run_command("pack log monday").exit_code == 0
     whole = read_file_bytes("log") else panic("it was just packed")
     write_file("log", whole[..whole.size - 2])
-    expect run_command(each("report log", "dump log", "pack log tuesday"))
+    expect run_command(each("report log", "survey log", "dump log", "pack log tuesday"))
       == refused("log: the log is damaged or incomplete: its checksum is wrong")
   })
 }
@@ -465,4 +465,173 @@ test "a segment that hovers at its limit has every excursion listed" with scenar
 
   expect model.report(rows).starts_with("a: 1,100 excursions, 18:20:00 in all\n")
   check_against_model([[copy rows[..999]], [copy rows[999..]]])
+}
+
+const busy_hour = """
+  time,segment,temperature,limit
+  2027-01-04T09:00:00Z,T-04,70.3,70.3
+  2027-01-04T09:00:00Z,T-01,65,70
+  2027-01-04T09:00:00Z,T-03,40,70
+  2027-01-04T09:00:00Z,T-02,60,70
+  2027-01-04T09:05:00Z,T-04,66,60
+  2027-01-04T09:05:00Z,T-01,75,70
+  2027-01-04T09:05:00Z,T-03,40,70
+  2027-01-04T09:05:00Z,T-02,60,70
+  2027-01-04T09:10:00Z,T-04,70.3,70.3
+  2027-01-04T09:10:00Z,T-01,72,70
+  2027-01-04T09:10:00Z,T-02,80,70
+  2027-01-04T09:15:00Z,T-04,65,70.3
+  2027-01-04T09:15:00Z,T-01,71,70
+  2027-01-04T09:20:00Z,T-04,71,70.3
+  2027-01-04T09:20:00Z,T-01,68,70
+  2027-01-04T09:25:00Z,T-04,65,70.3
+  2027-01-04T09:25:00Z,T-01,73,70
+  2027-01-04T09:30:00Z,T-04,65,70.3
+  2027-01-04T09:30:00Z,T-01,69,70
+  2027-01-04T09:35:00Z,T-04,65,70.3
+  2027-01-04T09:35:00Z,T-01,69,70
+  2027-01-04T09:40:00Z,T-04,65,70.3
+  2027-01-04T09:40:00Z,T-01,69,70
+  2027-01-04T09:40:00Z,T-02,60,70
+  2027-01-04T09:45:00Z,T-04,65,70.3
+  2027-01-04T09:45:00Z,T-01,69,70
+  2027-01-04T09:45:00Z,T-02,60,70
+  2027-01-04T09:50:00Z,T-04,65,70.3
+  2027-01-04T09:50:00Z,T-01,69,70
+  2027-01-04T09:50:00Z,T-02,60,70
+  2027-01-04T09:55:00Z,T-04,65,70.3
+  2027-01-04T09:55:00Z,T-01,69,70
+  2027-01-04T09:55:00Z,T-02,60,70
+  2027-01-04T10:00:00Z,T-01,74,70
+  2027-01-04T10:00:00Z,T-02,60,70
+
+  """
+
+// Surveys a log that has just these rows.
+fn check_survey(rows: Str, options: Str, expected: CommandResult) {
+  with_tool(() => {
+    expect run_command("pack log", input: rows).exit_code == 0
+    expect run_command("survey log {options}".trim()) == expected
+  })
+}
+
+test "a survey covers the whole log, with the worst segment first" with scenarios {
+  check_survey(busy_hour, "", printed("""
+    Survey from 2027-01-04T09:00:00Z to 2027-01-04T10:00:00Z
+
+    T-02: 1 excursion, 0:30:00 in all
+      2027-01-04T09:10:00Z to 2027-01-04T09:40:00Z  0:30:00  peak 80, limit 70 (has a gap)
+
+    T-01: 1 excursion, 0:20:00 in all
+      2027-01-04T09:05:00Z to 2027-01-04T10:00:00Z  0:20:00  peak 75, limit 70 (3 joined) (still over at the last reading)
+
+    T-04: 3 excursions, 0:20:00 in all
+      2027-01-04T09:00:00Z to 2027-01-04T09:05:00Z  0:05:00  peak 70.3125, limit 70.3 (within rounding of the limit) (until the limit changed)
+      2027-01-04T09:05:00Z to 2027-01-04T09:10:00Z  0:05:00  peak 66, limit 60 (until the limit changed)
+      2027-01-04T09:10:00Z to 2027-01-04T09:25:00Z  0:10:00  peak 71, limit 70.3 (2 joined)
+
+    T-02: no readings from 2027-01-04T09:10:00Z to 2027-01-04T09:40:00Z  0:30:00
+    T-03: no readings from 2027-01-04T09:05:00Z to 2027-01-04T10:00:00Z  0:55:00
+
+    3 of 4 segments to derate, 2 with gaps
+
+    """))
+}
+
+test "a survey cuts excursions and gaps to its period" with scenarios {
+  options = "--from 2027-01-04T10:12:00+01:00 --to 2027-01-04T09:27:00Z --join 4"
+  check_survey(busy_hour, options, printed("""
+    Survey from 2027-01-04T09:12:00Z to 2027-01-04T09:27:00Z
+
+    T-02: 1 excursion, 0:15:00 in all
+      2027-01-04T09:12:00Z to 2027-01-04T09:27:00Z  0:15:00  peak 80, limit 70 (began earlier) (has a gap) (went on later)
+
+    T-01: 2 excursions, 0:10:00 in all
+      2027-01-04T09:12:00Z to 2027-01-04T09:20:00Z  0:08:00  peak 72, limit 70 (began earlier)
+      2027-01-04T09:25:00Z to 2027-01-04T09:27:00Z  0:02:00  peak 73, limit 70 (went on later)
+
+    T-04: 2 excursions, 0:08:00 in all
+      2027-01-04T09:12:00Z to 2027-01-04T09:15:00Z  0:03:00  peak 70.3125, limit 70.3 (began earlier) (within rounding of the limit)
+      2027-01-04T09:20:00Z to 2027-01-04T09:25:00Z  0:05:00  peak 71, limit 70.3
+
+    T-02: no readings from 2027-01-04T09:12:00Z to 2027-01-04T09:27:00Z  0:15:00
+    T-03: no readings from 2027-01-04T09:12:00Z to 2027-01-04T09:27:00Z  0:15:00
+
+    3 of 4 segments to derate, 2 with gaps
+
+    """))
+}
+
+test "a survey leaves out the readings at --to" with scenarios {
+  check_survey(busy_hour, "--to 2027-01-04T09:05:00Z", printed("""
+    Survey from 2027-01-04T09:00:00Z to 2027-01-04T09:05:00Z
+
+    T-04: 1 excursion, 0:05:00 in all
+      2027-01-04T09:00:00Z to 2027-01-04T09:05:00Z  0:05:00  peak 70.3125, limit 70.3 (within rounding of the limit) (until the limit changed)
+
+    1 of 4 segments to derate, 0 with gaps
+
+    """))
+}
+
+test "a survey may find nothing" with scenarios {
+  options = "--from 2027-01-04T09:40:00Z --to 2027-01-04T10:00:00Z --gap 20"
+  check_survey(busy_hour, options, printed("""
+    Survey from 2027-01-04T09:40:00Z to 2027-01-04T10:00:00Z
+
+    0 of 4 segments to derate, 0 with gaps
+
+    """))
+}
+
+test "a survey may go past the last reading" with scenarios {
+  options = "--from 2027-01-04T10:00:00Z --to 2027-01-04T10:06:00Z"
+  check_survey(busy_hour, options, printed("""
+    Survey from 2027-01-04T10:00:00Z to 2027-01-04T10:06:00Z
+
+    T-01: 1 excursion, 0:00:00 in all
+      2027-01-04T10:00:00Z to 2027-01-04T10:00:00Z  0:00:00  peak 74, limit 70 (still over at the last reading)
+
+    T-01: no readings from 2027-01-04T10:00:00Z to 2027-01-04T10:06:00Z  0:06:00
+    T-02: no readings from 2027-01-04T10:00:00Z to 2027-01-04T10:06:00Z  0:06:00
+    T-03: no readings from 2027-01-04T10:00:00Z to 2027-01-04T10:06:00Z  0:06:00
+    T-04: no readings from 2027-01-04T10:00:00Z to 2027-01-04T10:06:00Z  0:06:00
+
+    1 of 4 segments to derate, 4 with gaps
+
+    """))
+}
+
+test "an empty log, or a period outside the log, gets no survey" with scenarios {
+  (rows, options) = each(
+    (busy_hour, "--from 2027-01-04T10:00:01Z"),
+    (busy_hour, "--to 2027-01-04T09:00:00Z"),
+    ("", ""),
+  )
+
+  check_survey(rows, options, refused("log: no readings in that period"))
+}
+
+test "a bad option is refused before the log is read" with scenarios {
+  (options, culprit) = each(
+    ("--from 2027-01-04T09:30:00Z --to 2027-01-04T10:30:00+01:00", "--from"),
+    ("--from 2027-01-04T09:30:00.1Z --to 2027-01-04T09:30:00.9Z", "--from"),
+    ("--from 2027-01-05T00:00:00Z --to 2027-01-04T00:00:00Z", "--from"),
+    ("--from 2027-01-04T09:30:00", "--from"),
+    ("--from 0000-01-01T00:00:00+01:00", "--from"),
+    ("--to 2027-01-04", "--to"),
+    ("--join -1", "--join"),
+    ("--join 100001", "--join"),
+    ("--join 1.5", "--join"),
+    ("--gap 0", "--gap"),
+    ("--gap 100001", "--gap"),
+    ("--gap", "--gap"),
+    ("--month 1", "--month"),
+  )
+
+  with_tool(() => {
+    outcome = run_command("survey monday {options}")  // It isn't a log, which would exit with 1.
+    expect outcome.exit_code == 2 and outcome.stdout == ""
+    expect outcome.stderr.contains(culprit)
+  })
 }
