@@ -300,6 +300,7 @@ table Concurrent | arguments: Str {
   pack_tuesday   | "pack log tuesday"
   pack_elsewhere | "pack log elsewhere"
   report         | "report log"
+  survey         | "survey log"
 }
 
 test "two commands at once act as if one ran after the other" (
@@ -633,5 +634,178 @@ test "a bad option is refused before the log is read" with scenarios {
     outcome = run_command("survey monday {options}")  // It isn't a log, which would exit with 1.
     expect outcome.exit_code == 2 and outcome.stdout == ""
     expect outcome.stderr.contains(culprit)
+  })
+}
+
+// Compares the survey of the file `log`, which has these rows, with the model's, and returns it.
+fn checked_survey(rows: [Row], options: model.Options) -> Text {
+  var arguments = "survey log --join {options.join} --gap {options.gap}"
+  if options.from is some(time) { arguments.add(" --from {model.time_text(time)}") }
+  if options.to is some(time) { arguments.add(" --to {model.time_text(time)}") }
+  outcome = run_command(arguments)
+  expect outcome == match model.survey(rows, options) {
+    some(page) => printed(page)
+    none => refused("log: no readings in that period")
+  }
+
+  outcome.stdout
+}
+
+fn with_log_of(rows: [Row], scene: fn()) {
+  with_tool(() => {
+    expect run_command("pack log", input: model.csv(rows)).exit_code == 0
+    scene()
+  })
+}
+
+// These are all small, so that readings, periods and options often meet to the second.
+table Wait | seconds: Int {
+  minute   | 60
+  second   | 1
+  short    | 59
+  long     | 120
+}
+
+type Minutes = Int where 0 <= it <= 3
+
+// A segment's reading, which is taken `wait` after its last, and keeps its limit unless it has one.
+data Taken { tray: Tray, wait: Wait, excess: Excess, limit: Limit? }
+
+fn rows_of(readings: [Taken]) -> List<Row> {
+  var rows = List<Row>()
+  for Taken { tray, wait, excess, limit } in readings {
+    last = rows.last_where(row => row.name == tray.name)
+    hundredths = limit?.hundredths else last?.limit else 7030
+    seconds = (last?.seconds else 0) + wait.seconds
+    rows.push(Row { seconds, name: tray.name, measured: hundredths + excess, limit: hundredths })
+  }
+
+  rows
+}
+
+// A time at one of the rows, or near it.
+data Instant { row: u8, offset: Offset }
+
+table Offset  | seconds: Int {
+  exact       | 0
+  just_before | -1
+  just_after  | 1
+  well_before | -120
+  well_after  | 120
+}
+
+fn Instant.among(self, rows: [Row]) -> Int {
+  (if rows.is_empty() { 0 } else { rows[Int(@row) % rows.size].seconds }) + @offset.seconds
+}
+
+// Reads each segment's time over its limit, in seconds, from the headings of a report or a survey.
+fn totals_in(page: Str) -> Map<Text, Int> {
+  var totals = Map<Text, Int>()
+  for line in page.lines() {
+    heading = line.strip_suffix(" in all") else continue
+    [name, _, _, duration] = heading.words().list() else panic("a heading has four words")
+    [hours, minutes, seconds] = duration.split(':').filter_map(part => part.to_int())
+      else panic("a duration has three numbers")
+    totals[name.trim_suffix(":")] = 3600 * hours + 60 * minutes + seconds
+  }
+
+  totals
+}
+
+test "surveys of adjoining periods match a plain model, and add up to the report" (
+  readings: List<Taken>,
+  cuts: List<(Instant, Minutes, Minutes)>,
+) with scenarios {
+  rows = rows_of(readings)
+  with_log_of(rows, () => {
+    var totals = Map<Text, Int>(), options = model.Options {}, pages = List<Text>()
+    for (instant, join, gap) in cuts.first_items(4).sorted_by(cut => cut.0.among(rows)) {
+      to = instant.among(rows)
+      if options.from == to { continue }
+      pages.push(checked_survey(rows, model.Options { ..options, to }))
+      options = model.Options { from: to, join, gap: gap + 1 }
+    }
+
+    pages.push(checked_survey(rows, options))
+    for page in pages {
+      for name, seconds in totals_in(page) { totals.get_or_insert(name, 0) += seconds }
+    }
+
+    expect totals == totals_in(run_command("report log").stdout)
+  })
+}
+
+test "every period of a log with each kind of excursion matches the model" with scenarios {
+  // Each is a minute, a temperature and a limit.
+  readings = [
+    (0, 7500, 7030),
+    (1, 7029, 7030),
+    (2, 6000, 7030),
+    (3, 7030, 7030),
+    (5, 7030, 6000),
+    (6, 5000, 6000),
+    (8, 7100, 6000),
+    (9, 7200, 6000),
+  ]
+
+  rows = readings.map(((minute, measured, limit)) => Row {
+    seconds: 60 * minute,
+    name: "a",
+    measured,
+    limit,
+  })
+
+  (from, join) = (30 * each(-1..20), each(0, 1, 2))
+  with_log_of(rows, () => {
+    options = model.Options { from, join, gap: 1 }
+    _ = checked_survey(rows, options)
+    for to in from + 30..=600 by 30 { _ = checked_survey(rows, model.Options { ..options, to }) }
+  })
+}
+
+test "by default, excursions 30 minutes apart are joined, and a gap is over 5 minutes"
+    with scenarios {
+  seconds = [0, 300, 2100, 2401, 4202]
+  rows = List.filled_by(5, i => Row {
+    seconds: seconds[i],
+    name: "a",
+    measured: 7001 - i % 2,
+    limit: 7000,
+  })
+
+  page = model.survey(rows, model.Options {}) else panic("it has readings")
+  expect page.contains("a: 2 excursions") and page.count("no readings") == 3
+  check_survey(model.csv(rows), "", printed(page))
+}
+
+test "a survey may span all time, with the largest options" with scenarios {
+  rows = [timestamp.earliest, 0, 6_000_000, 12_000_000, timestamp.latest].map(seconds => Row {
+    seconds,
+    name: "a",
+    measured: if seconds == 6_000_000 { 7000 } else { 7100 },
+    limit: 7000,
+  })
+
+  with_log_of(rows, () => {
+    page = checked_survey(rows, model.Options { join: 100_000, gap: 100_000 })
+    expect page.contains("(2 joined)") and page.count("no readings") == 2
+    _ = checked_survey(rows, model.Options { to: timestamp.earliest })
+    _ = checked_survey(rows, model.Options { from: timestamp.latest })
+  })
+}
+
+test "a survey has every one of over a thousand segments, lines or gaps" with scenarios {
+  rows = List.filled_by(2200, i => Row {
+    seconds: 120 * i,
+    name: "a",
+    measured: 7001 - i % 2,
+    limit: 7000,
+  }) + List.filled_by(1100, i => Row { seconds: 0, name: "T{i}", measured: 7001, limit: 7000 })
+
+  with_log_of(rows, () => {
+    page = checked_survey(rows, model.Options {})
+    expect page.contains("(1,100 joined)")
+    expect page.ends_with("1,101 of 1,101 segments to derate, 1,100 with gaps\n")
+    expect checked_survey(rows, model.Options { join: 0, gap: 1 }).contains("a: 1,100 excursions")
   })
 }
