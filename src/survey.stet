@@ -10,21 +10,16 @@ import ./wording
 pub data Tolerance { join_seconds: Size, gap_seconds: Size }
 
 // What was found for one segment.
-data Findings { name: Str, lines: List<Line>, gaps: List<Gap> }
+data Findings { name: Str, lines: List<Line>, seconds_over: Int, gaps: List<Gap> }
 
 pub fn text(log: HeatLog, period: Period, tolerance: Tolerance) -> Text {
   var all = findings_in(log, period, tolerance)
-  all.sort_by(found => found.name)
-  unread = gap_list(all)
-
-  // The sort is stable, so ties stay in the order of their names.
-  all.sort_by(found => -found.seconds_over())
   var out = "Survey from {timestamp.text(period.start)} to {timestamp.text(period.end)}\n\n"
-  for found in all {
-    if not found.lines.is_empty() { out.add(section(found)) }
-  }
+  all.sort_by(found => (-found.seconds_over, found.name))
+  add_sections(edit out, all)
+  all.sort_by(found => found.name)
+  add_gaps(edit out, all)
 
-  out.add(unread)
   to_derate = all.count(found => not found.lines.is_empty()).with_commas()
   with_gaps = all.count(found => not found.gaps.is_empty()).with_commas()
   segments = log.segments.size.with_noun("segment", "segments")
@@ -36,9 +31,11 @@ fn findings_in(log: HeatLog, period: Period, tolerance: Tolerance) -> List<Findi
   var all = List<Findings>()
   for name, each in log.segments {
     readings = each.readings()
+    lines = survey_lines.find(readings, period, tolerance.join_seconds)
     all.push(Findings {
       name,
-      lines: survey_lines.find(readings, period, tolerance.join_seconds),
+      seconds_over: lines.sum(line => line.seconds_over),
+      lines,
       gaps: gaps.find(readings, period, tolerance.gap_seconds),
     })
   }
@@ -46,10 +43,14 @@ fn findings_in(log: HeatLog, period: Period, tolerance: Tolerance) -> List<Findi
   all
 }
 
-fn Findings.seconds_over(self) -> Int { @lines.sum(line => line.seconds_over) }
+fn add_sections(edit out: Text, all: [Findings]) {
+  for found in all {
+    if not found.lines.is_empty() { out.add(section(found)) }
+  }
+}
 
 fn section(found: Findings) -> Text {
-  var out = wording.heading(found.name, found.lines.size, found.seconds_over())
+  var out = wording.heading(found.name, found.lines.size, found.seconds_over)
   for line in found.lines { out.add(excursion_line(line, found.gaps)) }
   out.add("\n")
   out
@@ -67,14 +68,12 @@ fn excursion_line(line: Line, unread: [Gap]) -> Text {
   out
 }
 
-fn gap_list(all: [Findings]) -> Text {
-  var out = ""
+fn add_gaps(edit out: Text, all: [Findings]) {
   for found in all {
     for gap in found.gaps { out.add(gap_line(found.name, gap)) }
   }
 
-  if not out.is_empty() { out.add("\n") }
-  out
+  if all.any(found => not found.gaps.is_empty()) { out.add("\n") }
 }
 
 fn gap_line(name: Str, gap: Gap) -> Text {
