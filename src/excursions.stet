@@ -94,7 +94,7 @@ spec fn are_in_order(found: [Excursion]) -> Bool {
 }
 
 // Whether the excursion starts, peaks and ends at readings, and is over its limit until it ends.
-spec fn happened(excursion: Excursion, readings: [Reading]) -> Bool {
+pub spec fn happened(excursion: Excursion, readings: [Reading]) -> Bool {
   (any first in readings {
     first.time == excursion.start and is_part_of(excursion, first)
   })
@@ -123,7 +123,7 @@ spec fn is_part_of(excursion: Excursion, reading: Reading) -> Bool {
 
 pub spec fn is_over(reading: Reading) -> Bool { packing.value_of(reading.packed) > reading.limit }
 
-spec fn covers(excursion: Excursion, reading: Reading) -> Bool {
+pub spec fn covers(excursion: Excursion, reading: Reading) -> Bool {
   excursion.start <= reading.time <= excursion.end
     and excursion.limit == reading.limit
     and excursion.peak >= packing.value_of(reading.packed)

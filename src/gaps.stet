@@ -8,8 +8,26 @@ pub data Gap { start: Seconds, end: Seconds }
 
 // Returns the gaps that last more than `allowed` seconds, in order.
 pub fn find(readings: [Reading], period: Period, allowed: Size) -> List<Gap> {
+  proved require every j in 0..readings.size {
+    every i in 0..j { readings[i].time < readings[j].time }
+  }
+
+  claim account_for(result, readings, period, allowed)
+
   var found = List<Gap>(), since = period.start
-  for reading in readings {
+  for at, reading in readings {
+    invariant period.start <= since <= period.end
+    invariant since == period.start or (at > 0 and since == readings[at - 1].time)
+    invariant every earlier in readings[..at] { earlier.time <= since }
+    invariant every gap in found { is_silence(gap.start, gap.end, readings, period, allowed) }
+    invariant every start: Int {
+      every end: Int {
+        if is_silence(start, end, readings, period, allowed) and start < since {
+          any gap in found { gap.start <= start and end <= gap.end }
+        }
+      }
+    }
+
     if reading.time <= period.start { continue }
     if reading.time >= period.end { break }
     if reading.time - since > allowed { found.push(Gap { start: since, end: reading.time }) }
@@ -18,6 +36,35 @@ pub fn find(readings: [Reading], period: Period, allowed: Size) -> List<Gap> {
 
   if period.end - since > allowed { found.push(Gap { start: since, end: period.end }) }
   found
+}
+
+// Whether every silence lies within one of the gaps, and every gap is a silence.
+pub spec fn account_for(found: [Gap], readings: [Reading], period: Period, allowed: Int) -> Bool {
+  opaque
+
+  (every gap in found { is_silence(gap.start, gap.end, readings, period, allowed) })
+    and every start: Int {
+      every end: Int {
+        if is_silence(start, end, readings, period, allowed) {
+          any gap in found { gap.start <= start and end <= gap.end }
+        }
+      }
+    }
+}
+
+// Whether these times are in the period, more than `allowed` apart, and have no reading between
+// them.
+spec fn is_silence(
+  start: Int,
+  end: Int,
+  readings: [Reading],
+  period: Period,
+  allowed: Int,
+) -> Bool {
+  period.start <= start
+    and end <= period.end
+    and end - start > allowed
+    and every reading in readings { not start < reading.time < end }
 }
 
 // Whether any of the gaps, which are in order, shares more than an instant with this stretch.

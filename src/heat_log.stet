@@ -40,6 +40,12 @@ pub fn HeatLog.record_count(self) -> Size {
 // Returns the times of the earliest and the latest reading of any segment, or none if there are no
 // readings.
 pub fn HeatLog.time_range(self) -> (Seconds, Seconds)? {
+  claim every _, each in @segments {
+    every reading in each.history() {
+      result is some((earliest, latest)) and earliest <= reading.time <= latest
+    }
+  }
+
   var range: (Seconds, Seconds)? = none
   for _, each in @segments {
     (first, last) = each.time_range() else continue

@@ -11,6 +11,18 @@ pub data Period { start: Seconds, end: Seconds, includes_end: Bool }
 // earliest reading to its latest. Returns none if it's wholly before or after the log's readings.
 pub fn choose(log: HeatLog, from: Seconds?, to: Seconds?) -> Period? {
   require are_in_order(from, to)
+  claim if result is some(period) {
+    (from is none or from == period.start) and (to is none or to == period.end)
+  }
+
+  // Every reading that was asked about is in the period.
+  claim every _, each in log.segments {
+    every reading in each.history() {
+      if (from else reading.time) <= reading.time < (to else reading.time + 1) {
+        result is some(period) and period.has(reading.time)
+      }
+    }
+  }
 
   (earliest, latest) = try log.time_range()
   if from is some(start) and start > latest { return none }
@@ -20,6 +32,10 @@ pub fn choose(log: HeatLog, from: Seconds?, to: Seconds?) -> Period? {
 
 pub fn are_in_order(from: Seconds?, to: Seconds?) -> Bool {
   if from is some(start) and to is some(end) { start < end } else { true }
+}
+
+pub spec fn Period.has(self, time: Int) -> Bool {
+  @start <= time < @end or (time == @end and @includes_end)
 }
 
 // The last whole second that's in the period.

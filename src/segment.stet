@@ -52,6 +52,11 @@ pub fn Segment.new() -> Segment {
 
 // Returns the times of the first and the last reading, or none if there are no readings.
 pub fn Segment.time_range(self) -> (Seconds, Seconds)? {
+  claim (result is none) == @history().is_empty()
+  claim if result is some((first, last)) {
+    first == @history()[0].time and last == @history()[@history().size - 1].time
+  }
+
   first = try @runs.first()
   (origin + first.gap, @last_time)
 }

@@ -19,8 +19,29 @@ pub data Line {
 
 // Excursions are joined if they're at most `join` seconds apart.
 pub fn find(readings: [Reading], period: Period, join: Size) -> List<Line> {
+  proved require every j in 0..readings.size {
+    every i in 0..j { readings[i].time < readings[j].time }
+  }
+
+  // No reading that's over its limit in the period is left out.
+  claim every reading in readings {
+    if excursions.is_over(reading) and period.has(reading.time) { not result.is_empty() }
+  }
+
+  // The lines have all the time that the report's excursions spent in the period, just once.
+  claim result.sum(line => line.seconds_over)
+    == seconds_between(excursions.find(readings), period.start, period.end)
+
   var lines = List<Line>()
-  for excursion in excursions.find(readings) {
+  found = excursions.find(readings)
+  for at, excursion in found {
+    invariant every earlier in found[..at] {
+      if stands_in(earlier, period) { not lines.is_empty() }
+    }
+
+    invariant lines.sum(line => line.seconds_over)
+      == seconds_between(found[..at], period.start, period.end)
+
     next = cut(excursion, readings, period) else continue
     if lines.last() is some(last) and last.reaches(next, join) {
       lines[lines.size - 1] = last.joined_to(next)
@@ -32,8 +53,26 @@ pub fn find(readings: [Reading], period: Period, join: Size) -> List<Line> {
   lines
 }
 
+spec fn stands_in(excursion: Excursion, period: Period) -> Bool {
+  first = max(excursion.start, period.start)
+  period.has(first)
+    and (first < excursion.end or (first == excursion.end and excursion.ending is :ongoing))
+}
+
+// How long the excursions lasted between two times.
+pub spec fn seconds_between(found: [Excursion], start: Int, end: Int) -> Int {
+  found.sum(excursion => shared_seconds(excursion, start, end))
+}
+
+spec fn shared_seconds(excursion: Excursion, start: Int, end: Int) -> Int {
+  max(min(excursion.end, end) - max(excursion.start, start), 0)
+}
+
 // Returns none unless one of the excursion's readings over the limit stands in the period.
 fn cut(excursion: Excursion, readings: [Reading], period: Period) -> Line? {
+  claim (result is not none) == stands_in(excursion, period)
+  claim (result?.seconds_over else 0) == shared_seconds(excursion, period.start, period.end)
+
   // The reading that ends an excursion isn't part of it, unless it's the last and is still over.
   last_over = if excursion.ending is :ongoing { excursion.end } else { excursion.end - 1 }
   (start, last) = (max(excursion.start, period.start), min(last_over, period.last_second()))
