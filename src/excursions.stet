@@ -2,6 +2,7 @@
 import ./packing
 import ./segment { Reading }
 import ./temperature { Temperature }
+import ./time_over
 import ./timestamp { Seconds }
 
 // `ongoing` means that the segment's last reading is still over the limit.
@@ -25,6 +26,7 @@ pub fn find(readings: [Reading]) -> List<Excursion> {
   // A segment is flagged just when one of its packed readings is over its limit.
   claim result.is_empty() == every reading in readings { not is_over(reading) }
   claim account_for(result, readings)
+  claim time_over.is_all_in(result, readings)
 
   var found = List<Excursion>()
 
@@ -43,6 +45,8 @@ pub fn find(readings: [Reading]) -> List<Excursion> {
     invariant every excursion in found { happened(excursion, readings[..at]) }
     invariant are_in_order(found)
     invariant every i in 1..found.size { found[i - 1].ending != :ongoing }
+    invariant (found.last()?.ending == :ongoing) == (at > 0 and is_over(readings[at - 1]))
+    invariant time_over.is_all_in(found, readings[..at])
 
     Reading { time, limit, .. } = reading
     value = packing.decode(reading.packed)
@@ -94,7 +98,7 @@ spec fn are_in_order(found: [Excursion]) -> Bool {
 }
 
 // Whether the excursion starts, peaks and ends at readings, and is over its limit until it ends.
-pub spec fn happened(excursion: Excursion, readings: [Reading]) -> Bool {
+spec fn happened(excursion: Excursion, readings: [Reading]) -> Bool {
   (any first in readings {
     first.time == excursion.start and is_part_of(excursion, first)
   })
@@ -123,7 +127,7 @@ spec fn is_part_of(excursion: Excursion, reading: Reading) -> Bool {
 
 pub spec fn is_over(reading: Reading) -> Bool { packing.value_of(reading.packed) > reading.limit }
 
-pub spec fn covers(excursion: Excursion, reading: Reading) -> Bool {
+spec fn covers(excursion: Excursion, reading: Reading) -> Bool {
   excursion.start <= reading.time <= excursion.end
     and excursion.limit == reading.limit
     and excursion.peak >= packing.value_of(reading.packed)

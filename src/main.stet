@@ -212,6 +212,24 @@ fn print_report(log_file: cli.File) {
 }
 
 fn print_survey(log_file: cli.File, options: SurveyOptions) {
+  // What's printed is the whole survey that was asked for, of the log that the file holds.
+  claim if succeeds {
+    any survey.text(log, chosen, tolerance) returned page {
+      io.printed() == page
+        and period.choose(log, options.from?.seconds, options.to?.seconds) == chosen
+        and tolerance.gap_seconds == 60 * options.gap
+        and any io.read(path, _) returned file {
+          path == log_file.path() and every written: HeatLog {
+            if log_format.is_file_of(file, written) { log.entries() == written.entries() }
+          }
+        }
+    }
+  }
+
+  // Nothing is printed for a damaged file.
+  claim before io.write_stdout(_) { last io.read returned file and log_format.is_sealed(file) }
+  claim never uses Console except [io.write_stdout]
+
   log = load(log_file)
   chosen = period.choose(log, options.from?.seconds, options.to?.seconds)
     else fail Refused { message: "{log_file}: no readings in that period" }

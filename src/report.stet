@@ -3,6 +3,7 @@ import ./excursions { Excursion }
 import ./heat_log { HeatLog }
 import ./meaning
 import ./segment { Reading, Segment }
+import ./time_over
 import ./wording
 
 data Flagged { name: Str, excursions: List<Excursion> }
@@ -34,7 +35,9 @@ fn flagged_in(log: HeatLog) -> List<Flagged> {
 }
 
 spec fn Flagged.is_about(self, name: Str, readings: [Reading]) -> Bool {
-  @name == name and excursions.account_for(@excursions, readings)
+  @name == name
+    and excursions.account_for(@excursions, readings)
+    and time_over.is_all_in(@excursions, readings)
 }
 
 pub spec fn went_over(readings: [Reading]) -> Bool {
@@ -107,6 +110,10 @@ pub fn text(log: HeatLog) -> Text {
 
 fn section(flagged: Flagged) -> Text {
   claim result.starts_with("{flagged.name}: ")
+  claim result.starts_with(
+    wording.heading(flagged.name, flagged.excursions.size, time_over.total_of(flagged.excursions))
+  )
+
   claim every excursion in flagged.excursions { has_line(result, excursion) }
 
   total = flagged.excursions.sum(excursion => excursion.end - excursion.start)

@@ -1,8 +1,11 @@
 // The survey of a period: the segments to derate, worst first, and those that went unread.
+import ./excursions
 import ./gaps { Gap }
 import ./heat_log { HeatLog }
 import ./period { Period }
+import ./segment { Reading }
 import ./survey_lines { Line }
+import ./time_over
 import ./timestamp
 import ./wording
 
@@ -13,6 +16,12 @@ pub data Tolerance { join_seconds: Size, gap_seconds: Size }
 data Findings { name: Str, lines: List<Line>, seconds_over: Int, gaps: List<Gap> }
 
 pub fn text(log: HeatLog, period: Period, tolerance: Tolerance) -> Text {
+  claim every name, each in log.segments {
+    any found: Findings {
+      found.is_about(name, each.history(), period, tolerance) and shows(result, found)
+    }
+  }
+
   var all = findings_in(log, period, tolerance)
   var out = "Survey from {timestamp.text(period.start)} to {timestamp.text(period.end)}\n\n"
   all.sort_by(found => (-found.seconds_over, found.name))
@@ -28,6 +37,10 @@ pub fn text(log: HeatLog, period: Period, tolerance: Tolerance) -> Text {
 }
 
 fn findings_in(log: HeatLog, period: Period, tolerance: Tolerance) -> List<Findings> {
+  claim every name, each in log.segments {
+    any found in result { found.is_about(name, each.history(), period, tolerance) }
+  }
+
   var all = List<Findings>()
   for name, each in log.segments {
     readings = each.readings()
@@ -43,13 +56,53 @@ fn findings_in(log: HeatLog, period: Period, tolerance: Tolerance) -> List<Findi
   all
 }
 
+// Whether there's a line if a reading in the period is over its limit, and the time over and the
+// gaps are just those that the readings have.
+spec fn Findings.is_about(
+  self,
+  name: Str,
+  readings: [Reading],
+  period: Period,
+  tolerance: Tolerance,
+) -> Bool {
+  @name == name
+    and (every reading in readings {
+      if excursions.is_over(reading) and period.has(reading.time) { not @lines.is_empty() }
+    })
+    and @seconds_over == time_over.between(readings, period.start, period.end)
+    and (@seconds_over == 0 or not @lines.is_empty())
+    and gaps.account_for(@gaps, readings, period, tolerance.gap_seconds)
+}
+
+spec fn shows(page: [u8], found: Findings) -> Bool {
+  has_section(page, found) and has_gaps(page, found)
+}
+
+spec fn has_section(page: [u8], found: Findings) -> Bool {
+  found.lines.is_empty() or (section(found) returns _ and page.contains(section(found)))
+}
+
+spec fn has_gaps(page: [u8], found: Findings) -> Bool {
+  every gap in found.gaps { has_gap(page, found.name, gap) }
+}
+
+spec fn has_gap(page: [u8], name: Str, gap: Gap) -> Bool {
+  gap_line(name, gap) returns _ and page.contains(gap_line(name, gap))
+}
+
 fn add_sections(edit out: Text, all: [Findings]) {
-  for found in all {
+  claim every found in all { has_section(out, found) }
+
+  for at, found in all {
+    invariant every earlier in all[..at] { has_section(out, earlier) }
+
     if not found.lines.is_empty() { out.add(section(found)) }
   }
 }
 
 fn section(found: Findings) -> Text {
+  claim result.starts_with(wording.heading(found.name, found.lines.size, found.seconds_over))
+
   var out = wording.heading(found.name, found.lines.size, found.seconds_over)
   for line in found.lines { out.add(excursion_line(line, found.gaps)) }
   out.add("\n")
@@ -69,14 +122,26 @@ fn excursion_line(line: Line, unread: [Gap]) -> Text {
 }
 
 fn add_gaps(edit out: Text, all: [Findings]) {
-  for found in all {
-    for gap in found.gaps { out.add(gap_line(found.name, gap)) }
+  claim out.starts_with(old out)
+  claim every found in all { has_gaps(out, found) }
+
+  for at, found in all {
+    invariant out.starts_with(old out) and every earlier in all[..at] { has_gaps(out, earlier) }
+
+    for done, gap in found.gaps {
+      invariant out.starts_with(old out) and every earlier in all[..at] { has_gaps(out, earlier) }
+      invariant every earlier in found.gaps[..done] { has_gap(out, found.name, earlier) }
+
+      out.add(gap_line(found.name, gap))
+    }
   }
 
   if all.any(found => not found.gaps.is_empty()) { out.add("\n") }
 }
 
 fn gap_line(name: Str, gap: Gap) -> Text {
+  claim result.starts_with("{name}: no readings from ")
+
   (start, end) = (timestamp.text(gap.start), timestamp.text(gap.end))
   "{name}: no readings from {start} to {end}  {wording.duration(gap.end - gap.start)}\n"
 }

@@ -5,6 +5,7 @@ import ./packing
 import ./period { Period }
 import ./segment { Reading }
 import ./temperature { Temperature }
+import ./time_over
 import ./timestamp { Seconds }
 
 // One or more excursions, as far as they're in the period.
@@ -28,9 +29,9 @@ pub fn find(readings: [Reading], period: Period, join: Size) -> List<Line> {
     if excursions.is_over(reading) and period.has(reading.time) { not result.is_empty() }
   }
 
-  // The lines have all the time that the report's excursions spent in the period, just once.
+  // The lines have all of the period's time over the limit, just once.
   claim result.sum(line => line.seconds_over)
-    == seconds_between(excursions.find(readings), period.start, period.end)
+    == time_over.between(readings, period.start, period.end)
 
   var lines = List<Line>()
   found = excursions.find(readings)
@@ -40,7 +41,7 @@ pub fn find(readings: [Reading], period: Period, join: Size) -> List<Line> {
     }
 
     invariant lines.sum(line => line.seconds_over)
-      == seconds_between(found[..at], period.start, period.end)
+      == time_over.in_excursions(found[..at], period.start, period.end)
 
     next = cut(excursion, readings, period) else continue
     if lines.last() is some(last) and last.reaches(next, join) {
@@ -59,19 +60,11 @@ spec fn stands_in(excursion: Excursion, period: Period) -> Bool {
     and (first < excursion.end or (first == excursion.end and excursion.ending is :ongoing))
 }
 
-// How long the excursions lasted between two times.
-pub spec fn seconds_between(found: [Excursion], start: Int, end: Int) -> Int {
-  found.sum(excursion => shared_seconds(excursion, start, end))
-}
-
-spec fn shared_seconds(excursion: Excursion, start: Int, end: Int) -> Int {
-  max(min(excursion.end, end) - max(excursion.start, start), 0)
-}
-
 // Returns none unless one of the excursion's readings over the limit stands in the period.
 fn cut(excursion: Excursion, readings: [Reading], period: Period) -> Line? {
   claim (result is not none) == stands_in(excursion, period)
-  claim (result?.seconds_over else 0) == shared_seconds(excursion, period.start, period.end)
+  claim (result?.seconds_over else 0)
+    == time_over.shared(excursion.start, excursion.end, period.start, period.end)
 
   // The reading that ends an excursion isn't part of it, unless it's the last and is still over.
   last_over = if excursion.ending is :ongoing { excursion.end } else { excursion.end - 1 }
