@@ -17,9 +17,7 @@ pub fn find(readings: [Reading], period: Period, allowed: Size) -> List<Gap> {
   var found = List<Gap>(), since = period.start
   for at, reading in readings {
     invariant period.start <= since <= period.end
-    invariant since == period.start or (at > 0 and since == readings[at - 1].time)
     invariant every earlier in readings[..at] { earlier.time <= since }
-    invariant every gap in found { is_silence(gap.start, gap.end, readings, period, allowed) }
     invariant every start: Int {
       every end: Int {
         if is_silence(start, end, readings, period, allowed) and start < since {

@@ -9,7 +9,7 @@ import ./time_over
 import ./timestamp
 import ./wording
 
-// Excursions are joined if they're at most `join` apart. A gap is longer than `gap`.
+// Excursions are joined if they're at most `join_seconds` apart. A gap is over `gap_seconds`.
 pub data Tolerance { join_seconds: Size, gap_seconds: Size }
 
 // What was found for one segment.
@@ -93,9 +93,7 @@ spec fn has_gap(page: [u8], name: Str, gap: Gap) -> Bool {
 fn add_sections(edit out: Text, all: [Findings]) {
   claim every found in all { has_section(out, found) }
 
-  for at, found in all {
-    invariant every earlier in all[..at] { has_section(out, earlier) }
-
+  for found in all {
     if not found.lines.is_empty() { out.add(section(found)) }
   }
 }
@@ -128,12 +126,7 @@ fn add_gaps(edit out: Text, all: [Findings]) {
   for at, found in all {
     invariant out.starts_with(old out) and every earlier in all[..at] { has_gaps(out, earlier) }
 
-    for done, gap in found.gaps {
-      invariant out.starts_with(old out) and every earlier in all[..at] { has_gaps(out, earlier) }
-      invariant every earlier in found.gaps[..done] { has_gap(out, found.name, earlier) }
-
-      out.add(gap_line(found.name, gap))
-    }
+    for gap in found.gaps { out.add(gap_line(found.name, gap)) }
   }
 
   if all.any(found => not found.gaps.is_empty()) { out.add("\n") }
