@@ -1,6 +1,6 @@
 #!/bin/sh
 # Packs half a year of readings from 20 segments, a month at a time, and checks the log's size, every
-# packed reading and the report against what awk works out for itself.
+# packed reading and the report against what awk works out for itself, and surveys against the report.
 set -eu
 
 segments=20
@@ -65,3 +65,26 @@ awk -v n="$segments" -v minutes="$minutes" "$measured"'
   }' > expected
 [ "$(wc -l < expected)" -gt 10000 ]
 awk '/^T/ { name = $1 } /^ / { print name, $1, $3, $4 }' report | cmp - expected
+
+# With no joining, a survey of the whole log has the report's lines.
+"$PROGRAM" survey trays.thl --join 0 > survey
+[ "$(grep -o '^T[0-9]*' survey | tr '\n' ' ')" = 'T19 T18 T17 T16 T15 ' ]
+[ "$(tail -n 1 survey)" = '5 of 20 segments to derate, 0 with gaps' ]
+grep '^[T ]' report | sort > expected
+grep '^[T ]' survey | sort | cmp - expected
+
+# Monthly surveys add up to the report, though they join excursions, and cut some at half past midnight.
+totals() {
+  awk '/ in all$/ { split($4, t, ":"); over[$1] += 3600 * t[1] + 60 * t[2] + t[3] }
+    END { for (name in over) print name, over[name] }' "$1" | sort
+}
+
+from=2026-06
+for to in 2026-07 2026-08 2026-09 2026-10 2026-11 2026-12 2027-01; do
+  "$PROGRAM" survey trays.thl --from "$from-01T00:30:00Z" --to "$to-01T00:30:00Z" --join 90
+  from=$to
+done > months
+grep -q 'joined) (began earlier)' months
+totals report > expected
+[ "$(wc -l < expected)" = 5 ]
+totals months | cmp - expected

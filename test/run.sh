@@ -46,6 +46,7 @@ if [ -c /dev/full ]; then
   expect_text out '2027-01-04T09:06:00Z,T-01,66,70'
 
   expect_exit 2 to_full_disk "$PROGRAM" report trays.thl
+  expect_exit 2 to_full_disk "$PROGRAM" survey trays.thl
   expect_exit 2 to_full_disk "$PROGRAM" dump trays.thl
 fi
 
