@@ -27,6 +27,7 @@ Build it with `stet build -o tmp/trayheat`, and put that file on your PATH.
 - `pack LOG [FILES...]` adds the rows of the files, or of standard input, and creates the log if it's
   missing. A bad row, or one that isn't later than its segment's last, refuses the whole run.
 - `report LOG` lists each excursion, from its first reading over the limit to the next that isn't.
+- `survey LOG` lists a period's segments to derate, and those that went unread. See below.
 - `dump LOG` prints the packed readings as CSV.
 
 Every row needs a line ending, which is LF or CR LF. If the last line of a file or of standard input
@@ -40,14 +41,50 @@ blank or has the column names may go without. If you know that a file is whole, 
     packed 1 reading, and the log has 6
 
 Times are RFC 3339, with a zone. Temperatures and limits are decimals from -65504 to 65504, both in
-the same unit. The exit code is 1 if the readings or the log are refused, 2 for a wrong command line
-or a file that can't be read or written, and otherwise 0, even if segments are flagged.
+the same unit. The exit code is 1 if the readings, the log or a survey's period are refused, 2 for a
+wrong command line or a file that can't be read or written, and otherwise 0, even if segments are
+flagged.
 
 A reading takes 2 bytes if the logger keeps an even pace, and about 3 if it wavers. Half a year of
 100 segments (26 million readings, 1.1 GB of CSV) packs into 53 MB in about 6 seconds, and a report
 or a further run then takes 0.2 seconds. That needs 220 MB of memory, or about 1.8 GB if the pace
-wavers at every reading. A report also needs about 120 bytes for each excursion.
+wavers at every reading. A report also needs about 120 bytes for each excursion. A survey is about
+as fast as a report, and needs 100 to 200 bytes for each line that it prints.
 The file's format is at the top of [src/log_format.stet](src/log_format.stet).
+
+## Surveying a period
+`survey LOG [--from TIME] [--to TIME] [--join MINUTES] [--gap MINUTES]` lists the segments to derate
+in a period, starting with the one that was over its limit longest. Then it lists the gaps in which a
+segment wasn't read, so that a dead sensor doesn't look all clear.
+
+    $ cat > hour.csv <<END
+    2027-01-04T08:50:00Z,T-01,75,70
+    2027-01-04T09:10:00Z,T-01,68,70
+    2027-01-04T09:25:00Z,T-01,73,70
+    2027-01-04T09:30:00Z,T-01,69,70
+    2027-01-04T09:45:00Z,T-01,66,70
+    2027-01-04T09:05:00Z,T-03,40,70
+    END
+    $ trayheat pack hour.thl hour.csv
+    packed 6 readings, and the log has 6
+    $ trayheat survey hour.thl --from 2027-01-04T09:00:00Z --to 2027-01-04T10:00:00Z --gap 15
+    Survey from 2027-01-04T09:00:00Z to 2027-01-04T10:00:00Z
+
+    T-01: 1 excursion, 0:15:00 in all
+      2027-01-04T09:00:00Z to 2027-01-04T09:30:00Z  0:15:00  peak 75, limit 70 (2 joined) (began earlier)
+
+    T-03: no readings from 2027-01-04T09:05:00Z to 2027-01-04T10:00:00Z  0:55:00
+
+    1 of 2 segments to derate, 1 with gaps
+
+- The period includes `--from` and excludes `--to`. Without them, it starts at the log's earliest
+  reading, and ends at the latest, which it includes. So give `--to` to see whether the whole logger
+  has stopped. An excursion that crosses either end is cut there, and marked `(began earlier)` or
+  `(went on later)`.
+- Successive excursions with the same limit share a line if they're at most `--join` minutes apart.
+  That's from 0 to 100000, and 30 by default. The cool time between them isn't counted.
+- A gap is longer than `--gap` minutes. That's from 1 to 100000, and 5 by default. A gap still counts
+  toward an excursion, whose line is then marked `(has a gap)`.
 
 ## Removing a wrong row
 Times aren't checked against this computer's clock. So a row dated 2072 for 2027 is packed, and then
@@ -67,7 +104,7 @@ mustn't exist yet.
 
 ## What's proved
 These hold whenever the code returns. Together they follow a reading from its line of CSV, through
-the file, to the printed report. [src/meaning.stet](src/meaning.stet) says what a line means.
+the file, to the printed report or survey. [src/meaning.stet](src/meaning.stet) says what a line means.
 - **Line endings.** A line that's read has its LF unless the input ended first. One with no LF adds
   no reading, and stops the run from being saved unless it's blank or has the column names.
 - **Reading a row.** A whole line that has a time, a name and two numbers in range is accepted,
@@ -89,19 +126,31 @@ the file, to the printed report. [src/meaning.stet](src/meaning.stet) says what 
   readings and limits. A segment's timestamps strictly increase. The header's record count matches
   the records in every file that's written, and in every file that's accepted. Writing readings in
   pairs gives the same bytes as writing them one by one.
-- **Damage.** A file with a wrong signature, version or checksum is never reported on or replaced.
+- **Damage.** A file with a wrong signature, version or checksum is never reported on, surveyed or
+  replaced.
 - **Excursions.** Each packed reading over its limit lies in an excursion. Each excursion starts at
   such a reading, has its true peak, and ends at the first reading that has cooled or has another
   limit, or else at the last one.
 - **The report.** What `report` prints has a section for every segment that had a row over its limit,
   with a line for each of its excursions, however many. Its last line has the number of segments
-  with a packed reading over its limit. How a line words its times, duration and peak, the totals,
-  and the order of sections and lines are only tested.
+  with a packed reading over its limit. A section's total is the time from each such reading to the
+  segment's next. How times, durations and peaks are worded, and the order of sections and lines, are
+  only tested.
+- **The survey.** Its period has every reading from `--from` until `--to`. Whatever `--join` and
+  `--gap` are, what it prints has a section for every segment with a packed reading over its limit in
+  the period. A section's total is just the segment's time over its limit in the period, and no
+  segment with any such time is left out. For adjoining periods that cover the log, those times add
+  up to the total in `report`. Every stretch of the period that's longer than `--gap`, and has no
+  reading of a segment, lies within a gap that's printed under its name. The lines within a section,
+  with their peaks, joins and marks, are only tested. So are the wording, the order, the last line,
+  reading the options, and that the page has nothing else.
 
 ## What's only tested
 - The whole text of `report` and `dump`, against a plain model ([src/model.tests](src/model.tests)),
   with the rows split over files and runs, and with over a thousand segments or excursions. Nothing
   is proved of `dump`. A script checks every reading and excursion of half a year, on the built program.
+- The whole text of `survey`, against the same model, on generated logs and periods, and on every
+  half-minute period of a small log. A script checks surveys of half a year against the report.
 - After a kill, a power cut or a disk error, a run is all there or not at all. Runs at the same time
   take turns.
 - That damage changes the checksum, for each flipped bit and each cut of a small log. The checksum is
