@@ -1,7 +1,10 @@
 # Notes
 
 ## Open questions about the spec
-None.
+- Should `--skip-old` skip an old row that's over its limit, when the log doesn't show the segment as
+  over at that time? The ticket skips every old row, but then `pack` would succeed and the report or a
+  survey would miss the segment, against rules 3 and 10. So for now that run is refused. It can happen
+  after a row dated 2072, or if exports are packed out of turn, but never for a repeat of a packed row.
 
 ## Rules that must always hold
 1. A packed reading is never lower than what was measured, and is less than one 16-bit step higher.
@@ -9,7 +12,8 @@ None.
 3. Every segment that went over its limit is in the report.
 4. A segment's timestamps strictly increase through the log.
 5. The record count in the header always matches the records present.
-6. A run is added whole or not at all, and never costs me a reading that was already in the log.
+6. A run is added whole or not at all, apart from the old rows that `--skip-old` skips, and never costs
+   me a reading that was already in the log.
 7. A damaged log is refused, and is never reported as all clear.
 8. No reading is ever packed from a line that has no line ending, wherever the input was cut.
 9. A refused run leaves the log exactly as it was, and creates none.
@@ -18,12 +22,16 @@ None.
 11. No time over a limit is lost or counted twice: surveys of adjoining periods that cover the log
     add up to each segment's total in `report`.
 12. A survey always names a segment that went unread in the period for longer than `--gap`.
+13. Packing a logger's overlapping exports in turn with `--skip-old` gives the same readings as
+    trimming each by hand and packing it.
+14. Without `--skip-old`, no row of readings is ever skipped.
 
 ## Other rules
 - Times are kept to the second and printed in UTC. A fraction of a second is dropped, so a segment
   can't have two readings in one second. A leap second counts as the second after it.
 - A time far in the future is accepted, since this computer's clock isn't trusted.
-- A run that overlaps the log is refused whole, with no guess at which readings are repeats.
+- Without `--skip-old`, a run that overlaps the log is refused whole, with no guess at which readings
+  are repeats.
 - A sensor's failure code, such as -999, is taken as a temperature, so it ends an excursion. An empty
   temperature refuses the run.
 - Every row has its own limit, and is judged by it. A change of limit ends an excursion, and starts a
@@ -52,6 +60,18 @@ None.
 - `pack` replaces the whole file, so it needs room for a second copy, and another hard link to the
   log keeps the old readings. It refuses an existing file that isn't a log, even an empty one.
 - If `pack` can't print its summary, it exits with 2 and says that the run was saved.
+
+### Skipping old rows
+- A row is old if it isn't later than the last reading that its own segment had in the log before this
+  run, to the second. If runs take turns, that's the log as the run before left it.
+- An old row needn't match the log. One with other values, or one that would fill a gap, is skipped
+  too, and the log keeps what it had.
+- But an old row that would be packed as over its limit, even within rounding, refuses the run unless
+  the log's latest reading of that segment at or before that time is over its own limit.
+- Old rows are checked like any others, so a bad one, one with no line ending, or one that's out of
+  order within the run refuses it.
+- With the option, the summary always has "skipped", even for 0. It counts rows of readings, and has
+  commas.
 
 ### Surveys
 - A fraction of a second is dropped from `--from` and `--to`, as in a row, before they're compared.
