@@ -1,0 +1,39 @@
+import ./packing
+import ./samples { Sample, log_of }
+import ./segment { Reading }
+
+// Each row is a segment, a time and a temperature in ticks. Every limit is 0.
+fn log_with(rows: [(Str, Int, Int)]) -> HeatLog {
+  var log = HeatLog.new()
+  for (name, time, ticks) in rows {
+    log.add(name, Reading { time, packed: packing.round_up(ticks), limit: 0 })
+  }
+
+  log
+}
+
+test "each segment is trimmed by its own last reading, and a new one isn't trimmed" {
+  log = log_with([("a", 10, 0), ("a", 20, 0), ("b", 10, 0)])
+  run = log_with([("a", 19, 0), ("a", 20, 0), ("a", 21, 0), ("b", 11, 0), ("c", 0, 0)])
+  expect without_old(run, log) == log_with([("a", 21, 0), ("b", 11, 0), ("c", 0, 0)])
+}
+
+test "a segment with no readings yet has no old ones" {
+  var log = HeatLog.new()
+  log.insert("a", Segment.new())
+  run = log_with([("a", 0, 1)])
+  expect without_old(run, log) == run
+}
+
+test "a run that repeats the end of the log adds only what follows" (
+  first: List<Sample>,
+  repeated: List<Sample>,
+  fresh: List<Sample>,
+) {
+  var log = log_of(first + repeated)
+  run = log_of(repeated + fresh, start: first.sum(sample => sample.gap.seconds))
+  trimmed = without_old(run, log)
+  expect trimmed.record_count() == fresh.size
+  log.append(trimmed)
+  expect log.segments.entry_list() == log_of(first + repeated + fresh).segments.entry_list()
+}
