@@ -1,6 +1,4 @@
-import ./packing
 import ./samples { Sample, log_of }
-import ./segment { Reading }
 
 // Each row is a segment, a time and a temperature in ticks. Every limit is 0.
 fn log_with(rows: [(Str, Int, Int)]) -> HeatLog {
@@ -36,4 +34,21 @@ test "a run that repeats the end of the log adds only what follows" (
   expect trimmed.record_count() == fresh.size
   log.append(trimmed)
   expect log.segments.entry_list() == log_of(first + repeated + fresh).segments.entry_list()
+}
+
+// It's over its limit from 10 until 20, and again from 30.
+fn twice_over() -> HeatLog {
+  log_with([("a", 10, 1), ("a", 20, 0), ("a", 30, 1), ("a", 40, 1)])
+}
+
+test "an old reading is skipped if it isn't over its limit, or if the log is over then too" {
+  (time, ticks) = each((9, 0), (10, 0), (25, 0), (10, 5), (19, 5), (30, 5), (40, 5))
+  expect without_old(log_with([("a", time, ticks)]), twice_over()).record_count() == 0
+}
+
+test "an old reading over its limit is refused if the log isn't over then" {
+  time = each(9, 20, 29)
+  run = log_with([("b", 0, 1), ("a", 0, 0), ("a", time, 1), ("a", 30, 1), ("a", 41, 1)])
+  expect without_old(run, twice_over()) fails hidden
+    and hidden.overlap == Overlap { name: "a", cause: OutOfOrder { time, last_time: 40 } }
 }
