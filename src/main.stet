@@ -11,13 +11,14 @@ import ./report
 import ./rows
 import ./survey
 import ./timestamp { Seconds }
+import ./trimming
 
 // Packs cable tray temperatures into a log, and reports the segments to derate.
 data Options { command: Command }
 
 type Command =
   // add CSV rows of time,segment,temperature,limit
-  | pack(log: cli.File, files: List<cli.FileOrDash>)
+  | pack(log: cli.File, files: List<cli.FileOrDash>, PackOptions)
   // list the segments that went over their limits, and when
   | report(log: cli.File)
   // list a period's segments to derate, worst first, and its gaps
@@ -26,6 +27,10 @@ type Command =
   | dump(log: cli.File)
 
 Options is cli.Cli { command as "COMMAND" }
+
+data PackOptions {
+  skip_old: Bool,  // skip the rows that aren't later than their segment's last in the log
+}
 
 data SurveyOptions {
   from: Time?,             // start here, and not at the earliest reading
@@ -67,16 +72,17 @@ claim never uses files except [files.read, save]
 
 // All of the input is read before the log is touched, so a bad row changes nothing, and a slow pipe
 // doesn't hold up other runs.
-fn pack(log_file: cli.File, files: [cli.FileOrDash]) {
+fn pack(log_file: cli.File, files: [cli.FileOrDash], options: PackOptions) {
   // The log is only saved once every file has been opened and its rows have been read.
-  claim before save(_, _) {
+  claim before save(_, _, _) {
     read_rows.calls.size == max(files.size, 1) and read_rows never failed and every file in files {
       any io.reader_or_stdin(path) returned _ { path == file.path() }
     }
   }
 
-  // What's saved has the row on every line that was read, and no line was bad or cut short.
-  claim before save(saved_to, saved) { saved_to == log_file and has_lines_read(saved) }
+  // The run has the row on every line that was read, and no line was bad or cut short.
+  claim before save(saved_to, saved, _) { saved_to == log_file and has_lines_read(saved) }
+  claim before save(_, _, skips_old) { skips_old == options.skip_old }
   claim if succeeds { save returned _ }
 
   var run = HeatLog.new()
@@ -87,16 +93,24 @@ fn pack(log_file: cli.File, files: [cli.FileOrDash]) {
     _ = read_rows(edit run, io.reader_or_stdin(file.path()))
   }
 
-  total = save(log_file, run)
-  added = run.record_count().with_noun("reading", "readings")
-  io.write_stdout("packed {added}, and the log has {total.with_commas()}\n") catch cause {
+  Saved { added, total } = save(log_file, run, options.skip_old)
+  var summary = "packed {added.with_noun("reading", "readings")}"
+  if options.skip_old {
+    summary.add(", skipped {(run.record_count() - added).with_commas()}")
+  }
+
+  io.write_stdout("{summary}, and the log has {total.with_commas()}\n") catch cause {
     fail SummaryLost { cause }
   }
 }
 
-// Adds the run to the log's file, and returns how many readings that has now. The file is replaced
-// in one step, so its header and its records can never disagree.
-fn save(log_file: cli.File, run: HeatLog) -> Size {
+// How many readings a run added, and how many the log has now.
+data Saved { added: Int, total: Size }
+
+// Adds the run to the log's file. The file is replaced in one step, so its header and its records
+// can never disagree. Old rows are picked out in that step too, since another run may be adding
+// more.
+fn save(log_file: cli.File, run: HeatLog, skips_old: Bool) -> Saved {
   claim if succeeds {
     any io.update(path, _, _, _) returned _ { path == log_file.path() }
   }
@@ -105,13 +119,13 @@ fn save(log_file: cli.File, run: HeatLog) -> Size {
   claim io.update.calls.size <= 1
   claim never uses files except [io.update]
 
-  var total = 0
+  var saved = Saved { added: 0, total: 0 }
   io.update(log_file.path(), contents => {
     // A damaged file is never replaced.
     claim if succeeds and contents is some(bytes) { log_format.is_sealed(bytes) }
 
     // The new file holds all that the old one did, and then the whole run.
-    claim if succeeds {
+    claim if succeeds and not skips_old {
       any now: HeatLog {
         log_format.is_file_of(result, now) and match contents {
           none => every name: Text { now.history(name) == run.history(name) }
@@ -123,12 +137,25 @@ fn save(log_file: cli.File, run: HeatLog) -> Size {
     }
 
     var log = if contents is some(bytes) { decode(log_file, bytes) } else { HeatLog.new() }
-    log.append(run) catch overlap { fail Refused { message: "{log_file}: {describe(overlap)}" } }
+    count_before = log.record_count()
+    {
+      if skips_old { log.append(trimming.without_old(run, log)) } else { log.append(run) }
+    } catch problem {
+      reason = match problem {
+        Overlap(overlap) => describe(overlap)
+        trimming.HiddenExcursion(hidden) =>
+          "{describe(hidden.overlap)}, and skipping it would hide an excursion"
+      }
+
+      fail Refused { message: "{log_file}: {reason}" }
+    }
+
     total = log.record_count()
+    saved = Saved { added: total - count_before, total }
     log_format.encode(log)
   })
 
-  total
+  saved
 }
 
 // The lines that an input had, with their endings. They're only for claims, and take no memory.
@@ -255,7 +282,7 @@ fn dispatch(command: Command) {
   claim never uses Console except [io.write_stdout, io.with_stdout]
 
   match command {
-    :pack(log_file, files) => pack(log_file, files)
+    :pack(log_file, files, options) => pack(log_file, files, options)
     :report(log_file) => print_report(log_file)
     :survey(log_file, options) => print_survey(log_file, options)
     :dump(log_file) => {

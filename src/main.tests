@@ -468,6 +468,130 @@ test "a segment that hovers at its limit has every excursion listed" with scenar
   check_against_model([[copy rows[..999]], [copy rows[999..]]])
 }
 
+const first_export = """
+  time,segment,temperature,limit
+  2027-01-04T09:00:00Z,T-01,41.2,70
+  2027-01-04T09:00:00Z,T-02,69.5,70
+  2027-01-04T09:01:00Z,T-01,41.3,70
+  2027-01-04T09:01:00Z,T-02,70.01,70
+  2027-01-04T09:02:00Z,T-01,41.5,70
+
+  """
+
+const second_export = """
+  time,segment,temperature,limit
+  2027-01-04T09:01:00Z,T-01,41.3,70
+  2027-01-04T09:01:00Z,T-02,70.01,70
+  2027-01-04T09:01:00Z,T-03,38,70
+
+  2027-01-04T10:02:00.5+01:00,T-01,41.5,70
+  2027-01-04T09:02:00Z,T-02,73.4,70
+  2027-01-04T09:03:00Z,T-01,42,70
+  2027-01-04T09:03:00Z,T-02,68,70
+
+  """
+
+test "--skip-old packs just the rows of an export that are later than the log's" with scenarios {
+  with_tool(() => {
+    write_file("first", first_export)
+    write_file("second", second_export)
+    expect run_command("pack --skip-old log first")
+      == printed("packed 5 readings, skipped 0, and the log has 5\n")
+    expect run_command("pack log second") == refused(
+      "log: segment T-01: the reading at 2027-01-04T09:01:00Z isn't later than the one at 2027-01-04T09:02:00Z"
+    )
+    expect run_command("pack --skip-old log second")
+      == printed("packed 4 readings, skipped 3, and the log has 9\n")
+    expect run_command("pack --skip-old log", input: second_export)
+      == printed("packed 0 readings, skipped 7, and the log has 9\n")
+    expect run_command("dump log") == printed("""
+      time,segment,temperature,limit
+      2027-01-04T09:00:00Z,T-01,41.21875,70
+      2027-01-04T09:01:00Z,T-01,41.3125,70
+      2027-01-04T09:02:00Z,T-01,41.5,70
+      2027-01-04T09:03:00Z,T-01,42,70
+      2027-01-04T09:00:00Z,T-02,69.5,70
+      2027-01-04T09:01:00Z,T-02,70.0625,70
+      2027-01-04T09:02:00Z,T-02,73.4375,70
+      2027-01-04T09:03:00Z,T-02,68,70
+      2027-01-04T09:01:00Z,T-03,38,70
+
+      """)
+  })
+}
+
+// Packs the input into a log that has both exports, and checks that this leaves the log as it was.
+fn check_nothing_added(input: Str, expected: CommandResult) {
+  with_tool(() => {
+    expect run_command("pack --skip-old log", input: first_export).exit_code == 0
+    expect run_command("pack --skip-old log", input: second_export).exit_code == 0
+    before = read_file_bytes("log")
+    expect run_command("pack --skip-old log", input: input) == expected
+    expect read_file_bytes("log") == before
+  })
+}
+
+test "an old row that's bad, cut short, repeated or out of order refuses the run" with scenarios {
+  (input, message) = each(
+    (
+      "2027-01-04T09:03:00Z,T-01,42C,70\n2027-01-04T09:04:00Z,T-01,43,70\n",
+      "line 1: the temperature must be a decimal number from -65504 to 65504",
+    ),
+    (
+      "2027-01-04T09:04:00Z,T-01,43,70\n2027-01-04T09:03:00Z,T-02,68,70",
+      "line 2: the last line has no line ending, so it may be cut short",
+    ),
+    (
+      "2027-01-04T09:03:00Z,T-01,42,70\n2027-01-04T09:03:00Z,T-01,42,70\n2027-01-04T09:04:00Z,T-01,43,70\n",
+      "line 2: segment T-01: the reading at 2027-01-04T09:03:00Z isn't later than the one at 2027-01-04T09:03:00Z",
+    ),
+    (
+      "2027-01-04T09:04:00Z,T-01,43,70\n2027-01-04T09:03:00Z,T-01,42,70\n",
+      "line 2: segment T-01: the reading at 2027-01-04T09:03:00Z isn't later than the one at 2027-01-04T09:04:00Z",
+    ),
+  )
+
+  check_nothing_added(input, refused("standard input: {message}"))
+}
+
+test "an old row is skipped though the log has other values, or no reading then" with scenarios {
+  input = each(
+    "2027-01-04T08:00:00Z,T-01,20,70\n",
+    "2027-01-04T09:01:00Z,T-01,50,60\n",
+    "2027-01-04T09:01:00Z,T-02,20,70\n",
+    "2027-01-04T09:01:30Z,T-02,99,70\n",
+  )
+
+  check_nothing_added(input, printed("packed 0 readings, skipped 1, and the log has 9\n"))
+}
+
+test "a row dated far ahead doesn't let --skip-old hide its segment's excursions" with scenarios {
+  with_tool(() => {
+    expect run_command("pack log", input: "2072-01-04T09:00:00Z,T-02,41,70\n").exit_code == 0
+    before = read_file_bytes("log")
+    expect run_command("pack --skip-old log elsewhere monday") == refused(
+      "log: segment T-02: the reading at 2027-01-04T09:01:00Z isn't later than the one at 2072-01-04T09:00:00Z, and skipping it would hide an excursion"
+    )
+    expect read_file_bytes("log") == before
+  })
+}
+
+test "with --skip-old, a run's files can't overlap each other" with scenarios {
+  with_tool(() => {
+    expect run_command("pack --skip-old log tuesday tuesday")
+      == run_command("pack log tuesday tuesday")
+    expect read_file_bytes("log") is none
+  })
+}
+
+test "pack's help lists --skip-old, and no other command takes it" with scenarios {
+  with_tool(() => {
+    expect run_command("pack --help").stdout.contains("--skip-old")
+    expect run_command("pack log monday").exit_code == 0
+    expect run_command("{each("report", "survey", "dump")} --skip-old log").exit_code == 2
+  })
+}
+
 const busy_hour = """
   time,segment,temperature,limit
   2027-01-04T09:00:00Z,T-04,70.3,70.3
