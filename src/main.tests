@@ -295,10 +295,18 @@ test "after a kill, a power cut or a disk error, a run is all there or not at al
   })
 }
 
+test "a run with --skip-old has all of its new rows saved, or none" (has_log: Bool) with scenarios {
+  with_tool(() => {
+    if has_log { expect run_command("pack log monday").exit_code == 0 }
+    check_all_or_nothing("pack --skip-old log monday tuesday")
+  })
+}
+
 table Concurrent | arguments: Str {
   pack_monday    | "pack log monday"
   pack_tuesday   | "pack log tuesday"
   pack_elsewhere | "pack log elsewhere"
+  skip_old       | "pack --skip-old log monday tuesday"
   report         | "report log"
   survey         | "survey log"
 }
@@ -308,6 +316,13 @@ test "two commands at once act as if one ran after the other" (
   second: Concurrent,
 ) with scenarios {
   with_tool(() => check_concurrent(first.arguments, second.arguments))
+}
+
+test "two runs with --skip-old at once pack their shared rows just once" with scenarios {
+  other = each("monday", "monday tuesday elsewhere")
+  with_tool(() => {
+    check_concurrent("pack --skip-old log monday tuesday", "pack --skip-old log {other}")
+  })
 }
 
 test "the report comes from the log alone, and an excursion may span two runs" with scenarios {
@@ -931,5 +946,60 @@ test "a survey has every one of over a thousand segments, lines or gaps" with sc
     expect page.contains("(1,100 joined)")
     expect page.ends_with("1,101 of 1,101 segments to derate, 1,100 with gaps\n")
     expect checked_survey(rows, model.Options { join: 0, gap: 1 }).contains("a: 1,100 excursions")
+  })
+}
+
+// Packs the export with --skip-old into `log`, which has the rows `had`. That has to give the same
+// file as packing it into `by_hand` once it's trimmed.
+fn check_skipping(export: [Row], edit had: List<Row>) {
+  fresh = model.trimmed(export, had)
+  had.extend(fresh)
+  (added, skipped) = (fresh.size.with_noun("reading"), (export.size - fresh.size).with_commas())
+  expect run_command("pack --skip-old log", input: model.csv(export))
+    == printed("packed {added}, skipped {skipped}, and the log has {had.size.with_commas()}\n")
+  expect run_command("pack by_hand", input: model.csv(fresh)).exit_code == 0
+  expect read_file_bytes("log") == read_file_bytes("by_hand")
+}
+
+test "a logger's overlapping exports give the same log as if they were trimmed by hand" (
+  days: List<(List<Taken>, u8)>,
+) with scenarios {
+  rows = rows_of(days.flat_map(day => day.0))
+  with_tool(() => {
+    var had = List<Row>(), end = 0
+    for (readings, reach) in days.first_items(5) {
+      start = end - Int(reach) % (end + 1)
+      end += readings.size
+      check_skipping(rows[start..end], edit had)
+      expect run_command("dump log") == printed(model.dump(rows[..end]))
+    }
+  })
+}
+
+test "an export that disagrees with the log is trimmed, unless that would hide an excursion" (
+  first: List<Taken>,
+  second: List<Taken>,
+) with scenarios {
+  export = rows_of(second)
+  with_tool(() => {
+    var had = List<Row>()
+    check_skipping(rows_of(first), edit had)
+    by_hand = had + model.trimmed(export, had)
+    if export.any(row => model.would_miss(by_hand, row)) {
+      outcome = run_command("pack --skip-old log", input: model.csv(export))
+      expect outcome.exit_code == 1 and outcome.stdout == ""
+      expect outcome.stderr.ends_with("skipping it would hide an excursion\n")
+      expect read_file_bytes("log") == read_file_bytes("by_hand")
+    } else {
+      check_skipping(export, edit had)
+    }
+  })
+}
+
+test "the count of skipped rows has commas" with scenarios {
+  rows = List.filled_by(2200, i => Row { seconds: 60 * i, name: "a", measured: 7001, limit: 7000 })
+  with_log_of(rows[..1100], () => {
+    expect run_command("pack --skip-old log", input: model.csv(rows))
+      == printed("packed 1,100 readings, skipped 1,100, and the log has 2,200\n")
   })
 }

@@ -59,6 +59,17 @@ fn ending_mark(limit: Int, next_limit: Int?) -> Text {
   }
 }
 
+// The export as it would be trimmed by hand, for a log that has the rows `had`.
+pub fn trimmed(export: [Row], had: [Row]) -> List<Row> {
+  export.filter(row => not had.any(kept => kept.name == row.name and kept.seconds >= row.seconds))
+}
+
+// Whether a survey of just the row's second would miss that it's over, in a log with these rows.
+pub fn would_miss(rows: [Row], row: Row) -> Bool {
+  own = rows.filter(other => other.name == row.name)
+  is_over(row) and cut_lines(own, row.seconds, row.seconds + 1, false).is_empty()
+}
+
 // A survey's options, with the times in seconds and the others in minutes.
 pub data Options { from: Int? = none, to: Int? = none, join: Int = 30, gap: Int = 5 }
 
