@@ -124,13 +124,20 @@ fn save(log_file: cli.File, run: HeatLog, skips_old: Bool) -> Saved {
     // A damaged file is never replaced.
     claim if succeeds and contents is some(bytes) { log_format.is_sealed(bytes) }
 
-    // The new file holds all that the old one did, and then the whole run.
-    claim if succeeds and not skips_old {
+    // The new file holds all that the old one did, and then the whole run. If old readings are
+    // skipped, it has all the others, and still shows each time that the run was over a limit.
+    claim if succeeds {
       any now: HeatLog {
         log_format.is_file_of(result, now) and match contents {
           none => every name: Text { now.history(name) == run.history(name) }
           some(bytes) => every had: HeatLog {
-            if log_format.is_file_of(bytes, had) { now.is_after_appending(had, run) }
+            if log_format.is_file_of(bytes, had) {
+              if skips_old {
+                trimming.is_after_skipping(now, had, run) and trimming.shows_excursions(now, run)
+              } else {
+                now.is_after_appending(had, run)
+              }
+            }
           }
         }
       }
@@ -139,7 +146,7 @@ fn save(log_file: cli.File, run: HeatLog, skips_old: Bool) -> Saved {
     var log = if contents is some(bytes) { decode(log_file, bytes) } else { HeatLog.new() }
     count_before = log.record_count()
     {
-      if skips_old { log.append(trimming.without_old(run, log)) } else { log.append(run) }
+      if skips_old { trimming.append_new(edit log, run) } else { log.append(run) }
     } catch problem {
       reason = match problem {
         Overlap(overlap) => describe(overlap)

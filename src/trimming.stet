@@ -1,4 +1,5 @@
 // Trims a run that overlaps the log, so that the rest of it can be appended.
+import ./excursions
 import ./heat_log { HeatLog, Overlap }
 import ./packing
 import ./segment { OutOfOrder, Reading, Segment }
@@ -8,11 +9,45 @@ import ./timestamp { Seconds }
 // can't be added, and without it the report or a survey would miss the segment.
 pub data HiddenExcursion { overlap: Overlap }
 
+// Adds the run's readings to the log, apart from the old ones.
+pub fn append_new(edit log: HeatLog, run: HeatLog) {
+  claim if succeeds { is_after_skipping(log, old log, run) }
+
+  // No excursion is lost with the readings that are skipped.
+  claim if succeeds { shows_excursions(log, run) }
+
+  // An overlap is refused only if an old reading is over its limit at a time when the log wasn't.
+  claim succeeds == every name: Text { hides_nothing(run.history(name), (old log).history(name)) }
+
+  spec before = log
+  log.append(without_old(run, log))
+  proof no_excursion_is_lost(log, before, run)
+}
+
 // Returns the run without its old readings, which are those that aren't later than the last that
 // their segment has in the log.
-pub fn without_old(run: HeatLog, log: HeatLog) -> HeatLog fails HiddenExcursion {
+fn without_old(run: HeatLog, log: HeatLog) -> HeatLog fails HiddenExcursion {
+  claim if succeeds {
+    every name: Text {
+      result.history(name) == new_in(run.history(name), log.history(name))
+    }
+  }
+
+  claim succeeds == every name: Text { hides_nothing(run.history(name), log.history(name)) }
+
   var trimmed = HeatLog.new()
   for name, tray in run.segments {
+    invariant every other: Text {
+      trimmed.segments.has(other) == (run.segments.has(other) and not _rest.has(other))
+    }
+
+    invariant every other: Text {
+      if trimmed.segments.has(other) {
+        trimmed.history(other) == new_in(run.history(other), log.history(other))
+          and hides_nothing(run.history(other), log.history(other))
+      }
+    }
+
     fresh = if log.segments.get(name) is some(kept) {
       trim(tray, kept) catch cause { fail HiddenExcursion { overlap: Overlap { name, cause } } }
     } else {
@@ -26,6 +61,9 @@ pub fn without_old(run: HeatLog, log: HeatLog) -> HeatLog fails HiddenExcursion 
 }
 
 fn trim(tray: Segment, kept: Segment) -> Segment fails OutOfOrder {
+  claim if succeeds { result.history() == new_in(tray.history(), kept.history()) }
+  claim succeeds == hides_nothing(tray.history(), kept.history())
+
   (_, last_time) = kept.time_range() else return tray
   readings = tray.readings()
   old_count = readings.partition_point(reading => reading.time <= last_time)
@@ -34,12 +72,19 @@ fn trim(tray: Segment, kept: Segment) -> Segment fails OutOfOrder {
   }
 
   var trimmed = Segment.new()
-  for reading in readings[old_count..] { trimmed.add(reading) }
+  for at in old_count..readings.size {
+    invariant trimmed.history() == readings[old_count..at]
+
+    trimmed.add(readings[at])
+  }
+
   trimmed
 }
 
 // Returns the first of these readings that's over its limit at a time when `kept` isn't.
 fn first_hidden(readings: [Reading], kept: Segment) -> Reading? {
+  claim (result is none) == every reading in readings { is_shown(reading, kept.history()) }
+
   // This is the usual case, and saves unpacking months of readings.
   if not readings.any(is_over) { return none }
 
@@ -52,8 +97,72 @@ fn first_hidden(readings: [Reading], kept: Segment) -> Reading? {
 }
 
 fn is_over_at(history: [Reading], time: Seconds) -> Bool {
+  proved require are_in_order(history)
+  claim result == was_over_at(history, time)
+
   taken = history.partition_point(reading => reading.time <= time)
   taken > 0 and is_over(history[taken - 1])
 }
 
 fn is_over(reading: Reading) -> Bool { packing.decode(reading.packed) > reading.limit }
+
+spec fn are_in_order(readings: [Reading]) -> Bool {
+  every j in 0..readings.size {
+    every i in 0..j { readings[i].time < readings[j].time }
+  }
+}
+
+spec fn is_new(reading: Reading, had: [Reading]) -> Bool {
+  every earlier in had { earlier.time < reading.time }
+}
+
+// What's left of one segment's run when it's trimmed by hand.
+spec fn new_in(run: [Reading], had: [Reading]) -> [Reading] {
+  run.filter(reading => is_new(reading, had))
+}
+
+// Whether the latest reading at or before that time is over its limit.
+spec fn was_over_at(history: [Reading], time: Int) -> Bool {
+  any i in 0..history.size {
+    excursions.is_over(history[i])
+      and history[i].time <= time
+      and (i + 1 == history.size or time < history[i + 1].time)
+  }
+}
+
+// If the reading is over its limit, then so is the history at its time.
+spec fn is_shown(reading: Reading, history: [Reading]) -> Bool {
+  not excursions.is_over(reading) or was_over_at(history, reading.time)
+}
+
+spec fn hides_nothing(run: [Reading], had: [Reading]) -> Bool {
+  every reading in run { is_new(reading, had) or is_shown(reading, had) }
+}
+
+// Whether every segment has all that it had before, then the run's new readings, and no others.
+pub spec fn is_after_skipping(now: HeatLog, before: HeatLog, run: HeatLog) -> Bool {
+  every name: Text {
+    now.history(name) == before.history(name) + new_in(run.history(name), before.history(name))
+  }
+}
+
+// Whether the log has each segment as over its limit whenever one of the run's readings was.
+pub spec fn shows_excursions(log: HeatLog, run: HeatLog) -> Bool {
+  every name: Text {
+    every reading in run.history(name) { is_shown(reading, log.history(name)) }
+  }
+}
+
+proof fn no_excursion_is_lost(now: HeatLog, before: HeatLog, run: HeatLog) {
+  require is_after_skipping(now, before, run)
+  require every name: Text { hides_nothing(run.history(name), before.history(name)) }
+  claim shows_excursions(now, run)
+}
+
+// The log has a logger's readings up to `packed`, and its next export starts among those. That's
+// never refused, and leaves the log with each reading just once.
+pub proof fn exports_join_up(logged: [Reading], start: Int, packed: Int) {
+  require are_in_order(logged), 0 <= start <= packed <= logged.size
+  claim hides_nothing(logged[start..], logged[..packed])
+  claim logged[..packed] + new_in(logged[start..], logged[..packed]) == logged
+}
