@@ -1,6 +1,7 @@
 #!/bin/sh
 # Packs half a year of readings from 20 segments, a month at a time, and checks the log's size, every
 # packed reading and the report against what awk works out for itself, and surveys against the report.
+# It also packs the same readings as overlapping exports.
 set -eu
 
 segments=20
@@ -10,6 +11,7 @@ minutes=264960  # July to December.
 measured='function measured(s, minute) { return (2000 + s * 100 + (minute * 37) % 3502) / 100 }'
 
 first_minute=0
+: > last_month.csv
 for month_and_days in 7:31 8:31 9:30 10:31 11:30 12:31; do
   days=${month_and_days#*:}
   awk -v month="${month_and_days%:*}" -v days="$days" -v first="$first_minute" -v n="$segments" "$measured"'
@@ -18,12 +20,19 @@ for month_and_days in 7:31 8:31 9:30 10:31 11:30 12:31; do
         time = sprintf("2026-%02d-%02dT%02d:%02d:00Z", month, 1 + int(m / 1440), int(m / 60) % 24, m % 60)
         for (s = 0; s < n; s++) printf "%s,T%02d,%.2f,70\n", time, s, measured(s, first + m)
       }
-    }' | "$PROGRAM" pack trays.thl > out
+    }' > this_month.csv
+  "$PROGRAM" pack trays.thl this_month.csv > out
+
+  # An export of the last two months gives the same log.
+  "$PROGRAM" pack --skip-old overlapped.thl last_month.csv this_month.csv > overlapped_out
+  cmp trays.thl overlapped.thl
+  mv this_month.csv last_month.csv
   first_minute=$((first_minute + days * 1440))
 done
 
 records=$((segments * minutes))
 grep -qF 'the log has 5,299,200' out
+[ "$(cat overlapped_out)" = 'packed 892,800 readings, skipped 864,000, and the log has 5,299,200' ]
 
 # The header has the count, and a reading takes two bytes.
 [ "$(od -An -tu4 -j4 -N4 trays.thl | tr -d ' ')" = "$records" ]
