@@ -25,7 +25,8 @@ Build it with `stet build -o tmp/trayheat`, and put that file on your PATH.
     1 of 2 segments to derate
 
 - `pack LOG [FILES...]` adds the rows of the files, or of standard input, and creates the log if it's
-  missing. A bad row, or one that isn't later than its segment's last, refuses the whole run.
+  missing. A bad row, or one that isn't later than its segment's last, refuses the whole run. With
+  `--skip-old`, it skips the rows that are too old for the log. See below.
 - `report LOG` lists each excursion, from its first reading over the limit to the next that isn't.
 - `survey LOG` lists a period's segments to derate, and those that went unread. See below.
 - `dump LOG` prints the packed readings as CSV.
@@ -48,9 +49,36 @@ flagged.
 A reading takes 2 bytes if the logger keeps an even pace, and about 3 if it wavers. Half a year of
 100 segments (26 million readings, 1.1 GB of CSV) packs into 53 MB in about 6 seconds, and a report
 or a further run then takes 0.2 seconds. That needs 220 MB of memory, or about 1.8 GB if the pace
-wavers at every reading. A report also needs about 120 bytes for each excursion. A survey is about
-as fast as a report, and needs 100 to 200 bytes for each line that it prints.
+wavers at every reading (2.1 GB to pack all of that at once with `--skip-old`). A report also needs
+about 120 bytes for each excursion. A survey is about as fast as a report, and needs 100 to 200 bytes
+for each line that it prints.
 The file's format is at the top of [src/log_format.stet](src/log_format.stet).
+
+## Packing an export that overlaps the log
+A row is old if it isn't later than the last reading that its own segment has in the log.
+`pack --skip-old` skips the old rows, and packs the rest. It's about as fast as `pack` without it.
+
+    $ trayheat pack --skip-old daily.thl monday.csv
+    packed 4 readings, skipped 0, and the log has 4
+    $ cat > tuesday.csv <<END
+    2027-01-04T09:01:00Z,T-02,70.01,70
+    2027-01-04T09:02:00Z,T-01,41.5,70
+    2027-01-04T09:02:00Z,T-02,73.4,70
+    2027-01-05T09:00:00Z,T-02,68,70
+    END
+    $ trayheat pack --skip-old daily.thl tuesday.csv
+    packed 2 readings, skipped 2, and the log has 6
+
+Pack one export at a time, oldest first. Within a run, each segment's rows must still be in order with
+no repeats, and a row that's bad or cut short still refuses the run, even if it's old.
+
+An old row needn't match the log. But if it's over its limit at a time when the log doesn't have its
+segment as over, the run is refused, since the report or a survey would miss that excursion. A repeat
+of a packed row is never such a row. If the later time in the message is wrong, see "Removing a wrong
+row". Otherwise take note of the excursion, and delete its rows from the export.
+
+    $ echo 2027-01-04T09:01:00Z,T-01,95,70 | trayheat pack --skip-old daily.thl
+    trayheat: daily.thl: segment T-01: the reading at 2027-01-04T09:01:00Z isn't later than the one at 2027-01-04T09:02:00Z, and skipping it would hide an excursion
 
 ## Surveying a period
 `survey LOG [--from TIME] [--to TIME] [--join MINUTES] [--gap MINUTES]` lists the segments to derate
@@ -88,9 +116,10 @@ segment wasn't read, so that a dead sensor doesn't look all clear.
 
 ## Removing a wrong row
 Times aren't checked against this computer's clock. So a row dated 2072 for 2027 is packed, and then
-every run that has its segment is refused. To rebuild the log without that row, name it by its
-segment and its time in UTC, as `dump` prints them. No other `pack` may be running, and rebuilt.thl
-mustn't exist yet.
+every run that has its segment is refused. With `--skip-old`, that segment's rows are all skipped
+instead, until one would hide an excursion, and a survey shows a gap. To rebuild the log without the
+wrong row, name it by its segment and its time in UTC, as `dump` prints them. No other `pack` may be
+running, and rebuilt.thl mustn't exist yet.
 
     $ echo 2072-01-04T09:05:00Z,T-01,41.4,70 | trayheat pack trays.thl
     packed 1 reading, and the log has 7
@@ -119,9 +148,15 @@ the file, to the printed report or survey. [src/meaning.stet](src/meaning.stet) 
   was bad and every row is in the run. It's only tested that those lines are all of a file's lines,
   that the run has nothing else, that a good run is never refused, and that the command line's
   arguments are passed on.
-- **Appending.** In the new file, each segment has all that it had, then the run's readings, and no
-  others. A run overlaps just when a reading isn't later than one that its segment had. The file is
-  replaced in one update, and no other code changes a file.
+- **Appending.** Without `--skip-old`, each segment in the new file has all that it had, then the run's
+  readings, and no others. A run overlaps just when a reading isn't later than one that its segment
+  had. The file is replaced in one update, and no other code changes a file.
+- **Skipping old rows.** With `--skip-old`, each segment in the new file has all that it had, then the
+  run's readings that are later than all of those, and no others. Whenever a reading of the run is
+  over its limit, skipped or not, so is the segment's latest reading in the file at or before that
+  time. Trimming refuses a run just when an old reading would break that. So if an export repeats the
+  end of a segment's readings and goes on from there, it isn't refused for that, and the log has each
+  reading once. The counts in the summary are only tested.
 - **The file.** Whatever log is written is accepted, and reads back with the same names, times,
   readings and limits. A segment's timestamps strictly increase. The header's record count matches
   the records in every file that's written, and in every file that's accepted. Writing readings in
@@ -151,6 +186,8 @@ the file, to the printed report or survey. [src/meaning.stet](src/meaning.stet) 
   is proved of `dump`. A script checks every reading and excursion of half a year, on the built program.
 - The whole text of `survey`, against the same model, on generated logs and periods, and on every
   half-minute period of a small log. A script checks surveys of half a year against the report.
+- That overlapping exports give the same file, byte for byte, with `--skip-old` as when they're trimmed
+  by hand, on generated exports and on half a year of them.
 - After a kill, a power cut or a disk error, a run is all there or not at all. Runs at the same time
   take turns.
 - That damage changes the checksum, for each flipped bit and each cut of a small log. The checksum is
