@@ -117,9 +117,11 @@ segment wasn't read, so that a dead sensor doesn't look all clear.
 ## Removing a wrong row
 Times aren't checked against this computer's clock. So a row dated 2072 for 2027 is packed, and then
 every run that has its segment is refused. With `--skip-old`, that segment's rows are all skipped
-instead, until one would hide an excursion, and a survey shows a gap. To rebuild the log without the
-wrong row, name it by its segment and its time in UTC, as `dump` prints them. No other `pack` may be
-running, and rebuilt.thl mustn't exist yet.
+instead, and a survey shows a gap. A row over its limit then refuses the run, but only if the segment
+wasn't over at its last true reading. If it was, every row is skipped, however hot.
+
+To rebuild the log without the wrong row, name it by its segment and its time in UTC, as `dump` prints
+them. No other `pack` may be running, and rebuilt.thl mustn't exist yet.
 
     $ echo 2072-01-04T09:05:00Z,T-01,41.4,70 | trayheat pack trays.thl
     packed 1 reading, and the log has 7
@@ -132,31 +134,38 @@ running, and rebuilt.thl mustn't exist yet.
     packed 1 reading, and the log has 7
 
 ## What's proved
-These hold whenever the code returns. Together they follow a reading from its line of CSV, through
-the file, to the printed report or survey. [src/meaning.stet](src/meaning.stet) says what a line means.
-- **Line endings.** A line that's read has its LF unless the input ended first. One with no LF adds
-  no reading, and stops the run from being saved unless it's blank or has the column names.
+These hold whenever the code returns. They follow a reading from its line of CSV, through the file, to
+the report or the survey. [src/meaning.stet](src/meaning.stet) says what a line means.
+
+Two things are only tested throughout:
+- **That a good run is accepted.** It's proved of each row, and of the check for an overlap, but not of
+  the `pack` command as a whole.
+- **What's printed on each line.** The rules below say what's found, and what gets a section or a line.
+  That a line shows the right times, durations, peak, limit and marks is only tested. So are the order
+  of the lines, that nothing else is printed, and the counts in `pack`'s summary.
+
+The rules:
+- **Line endings.** No reading is packed from a line with no ending. Such a line refuses the run,
+  unless it's blank or has the column names. A line is read up to its ending, if it has one.
 - **Reading a row.** A whole line that has a time, a name and two numbers in range is accepted,
-  unless the name is bad or the time isn't later than its segment's last. A line that's blank or has
-  the column names is skipped, and any other is refused. A number is read exactly, with its sign and
-  any number of places. That spaces outside a cell's quotes are dropped is only tested.
-- **Rounding.** A packed reading decodes to no less than the number that was written, and the float
-  one step down decodes to less. The limit is rounded down, by less than 2^-24. So a reading that's
-  over its limit by any amount is still over. What each float decodes to, and which is the next one
-  down, are only tested, on every finite 16-bit float.
-- **Packing.** `pack` opens every file that it's given, and saves only when no line that it read
-  was bad and every row is in the run. It's only tested that those lines are all of a file's lines,
-  that the run has nothing else, that a good run is never refused, and that the command line's
-  arguments are passed on.
-- **Appending.** Without `--skip-old`, each segment in the new file has all that it had, then the run's
-  readings, and no others. A run overlaps just when a reading isn't later than one that its segment
-  had. The file is replaced in one update, and no other code changes a file.
-- **Skipping old rows.** With `--skip-old`, each segment in the new file has all that it had, then the
-  run's readings that are later than all of those, and no others. Whenever a reading of the run is
-  over its limit, skipped or not, so is the segment's latest reading in the file at or before that
-  time. Trimming refuses a run just when an old reading would break that. So if an export repeats the
-  end of a segment's readings and goes on from there, it isn't refused for that, and the log has each
-  reading once. The counts in the summary are only tested.
+  unless the name is bad or the time isn't later than its segment's last in the run. A line that's
+  blank or has the column names is skipped, and any other is refused. A number is read exactly, with
+  its sign and any number of places. That spaces outside a cell's quotes are dropped is only tested.
+- **Rounding.** A reading is packed as the lowest 16-bit float that isn't below it. The limit is
+  rounded down, by less than 2^-24. So a reading that's over its limit by any amount is still over.
+  Each float's value, and which is the next one down, are only tested, on every finite 16-bit float.
+- **Packing.** `pack` opens every file that it's given. It saves the run only if no line that it read
+  was bad, and the run has every row that it read. It's only tested that it reads all of a file's
+  lines, that it makes up no reading, and that it reads its command line correctly.
+- **Appending.** Without `--skip-old`, each segment keeps all that it had, and gains just the run's
+  readings. A run overlaps the log only if one of its readings isn't later than its segment's last.
+  The file is replaced in one update, and no other code changes a file.
+- **Skipping old rows.** With `--skip-old`, each segment keeps all that it had, and gains just the
+  run's readings that are later. So if an export repeats the end of the log and goes on from there,
+  the log has each reading once. If a skipped row was over its limit, the log shows its segment as over
+  at that time, and the check for an overlap refuses a run only to keep that true. But the skipped
+  row's temperature and limit aren't kept, so the report may show a far lower peak, or even say
+  "within rounding of the limit".
 - **The file.** Whatever log is written is accepted, and reads back with the same names, times,
   readings and limits. A segment's timestamps strictly increase. The header's record count matches
   the records in every file that's written, and in every file that's accepted. Writing readings in
@@ -164,21 +173,17 @@ the file, to the printed report or survey. [src/meaning.stet](src/meaning.stet) 
 - **Damage.** A file with a wrong signature, version or checksum is never reported on, surveyed or
   replaced.
 - **Excursions.** Each packed reading over its limit lies in an excursion. Each excursion starts at
-  such a reading, has its true peak, and ends at the first reading that has cooled or has another
-  limit, or else at the last one.
-- **The report.** What `report` prints has a section for every segment that had a row over its limit,
-  with a line for each of its excursions, however many. Its last line has the number of segments
-  with a packed reading over its limit. A section's total is the time from each such reading to the
-  segment's next. How times, durations and peaks are worded, and the order of sections and lines, are
-  only tested.
+  such a reading, and its peak is its highest packed reading. It ends at the first reading that has
+  cooled or has another limit, or else at the segment's last.
+- **The report.** Every segment that had a row over its limit gets a section, with a line for each of
+  its excursions. A section's total adds up the time from each packed reading over the limit to the
+  segment's next. The last line counts the segments that have such a reading.
 - **The survey.** Its period has every reading from `--from` until `--to`. Whatever `--join` and
-  `--gap` are, what it prints has a section for every segment with a packed reading over its limit in
-  the period. A section's total is just the segment's time over its limit in the period, and no
-  segment with any such time is left out. For adjoining periods that cover the log, those times add
-  up to the total in `report`. Every stretch of the period that's longer than `--gap`, and has no
-  reading of a segment, lies within a gap that's printed under its name. The lines within a section,
-  with their peaks, joins and marks, are only tested. So are the wording, the order, the last line,
-  reading the options, and that the page has nothing else.
+  `--gap` are, a segment gets a section if it has a packed reading over its limit in the period, or any
+  time over its limit there. The section's total is just that time, so the totals of adjoining periods
+  that cover the log add up to the report's. If a segment goes unread in the period for longer than
+  `--gap`, a gap that covers that stretch gets a line under its name. The lines within a section, which
+  cut and join its excursions, are only tested. So are the last line and reading the options.
 
 ## What's only tested
 - The whole text of `report` and `dump`, against a plain model ([src/model.tests](src/model.tests)),
