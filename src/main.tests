@@ -2,6 +2,7 @@
 import server/scenarios {
   CommandResult, check_all_or_nothing, check_concurrent, read_file_bytes, run_command, write_file,
 }
+import sim
 import ./model { Row }
 import ./samples { Gap, Tray }
 
@@ -1001,5 +1002,36 @@ test "the count of skipped rows has commas" with scenarios {
   with_log_of(rows[..1100], () => {
     expect run_command("pack --skip-old log", input: model.csv(rows))
       == printed("packed 1,100 readings, skipped 1,100, and the log has 2,200\n")
+  })
+}
+
+// Three hours of one segment, which is over its limit for the first minute of hour 2. It takes
+// `pack` more than one read.
+fn hours_from(first: Int) -> List<Row> {
+  List.filled_by(180, i => Row {
+    seconds: 3600 * first + 60 * i,
+    name: "T-07",
+    measured: if 60 * first + i == 120 { 9500 } else { 4100 },
+    limit: 7000,
+  })
+}
+
+test "an export that's overwritten during pack isn't reported as all clear" with scenarios {
+  operation = each(1..=12)
+  with_tool(() => {
+    write_file("export.csv", model.csv(hours_from(0)))
+    (outcome, _) = sim.pause_at_file_operation(
+      operation,
+      1m,
+      () => run_command("pack log export.csv"),
+      _ => write_file("export.csv", model.csv(hours_from(2))),
+    )
+
+    if outcome.exit_code == 0 {
+      expect run_command("report log").stdout.ends_with("1 of 1 segment to derate\n")
+    } else {
+      expect outcome.exit_code == 2 and outcome.stderr.starts_with("trayheat: export.csv: ")
+      expect read_file_bytes("log") is none
+    }
   })
 }
