@@ -1035,3 +1035,70 @@ test "an export that's overwritten during pack isn't reported as all clear" with
     }
   })
 }
+
+// What another program may do to an export while it's being packed.
+type Meddling =
+  | overwrite(row_count: Size)  // with a later export
+  | revise                      // the same rows, with other temperatures in the first half
+  | add_to
+  | rename_over
+
+// Has a row for each of these minutes. They're wide, so that a few take several reads.
+fn wide_rows(first: Int, count: Size, measured: fn(Int) -> Int) -> Text {
+  List
+    .filled_by(
+      count,
+      i => "{timestamp.text(60 * (first + i))},a,{measured(i)},70\n".pad_start(1024),
+    )
+    .join("")
+}
+
+test "whenever an export is changed, pack takes one version whole, or refuses an overwrite"
+    with scenarios {
+  meddling: Meddling = each(:overwrite(each(0, 2, 6, 10, 14)), :revise, :add_to, :rename_over)
+  (count, skips_old) = (each(0, 2, 10), each(false, true))
+  top = each("", "\n")  // A blank line makes the reads end within a row.
+  before = top + wide_rows(5, count, _ => 41)
+  after = match meddling {
+    // If it starts earlier, a mix of the two is out of order.
+    :overwrite(row_count) => wide_rows(each(0, 10), row_count, _ => 95)
+    :revise => top + wide_rows(5, count, i => if i < count / 2 { 95 } else { 41 })
+    :add_to => before + wide_rows(5 + count, 3, _ => 95)
+    :rename_over => wide_rows(10, 6, _ => 95)
+  }
+
+  command = if skips_old { "pack --skip-old log export.csv" } else { "pack log export.csv" }
+  with_tool(() => {
+    expect run_command("pack log elsewhere").exit_code == 0
+    had = read_file_bytes("log") else panic("it was just packed")
+    undisturbed = [before, after].map(contents => {
+      write_file("log", had)
+      write_file("export.csv", contents)
+      (run_command(command), read_file_bytes("log"))
+    })
+
+    for operation in 1..=20 {
+      write_file("log", had)
+      write_file("export.csv", before)
+      (outcome, _) = sim.pause_at_file_operation(
+        operation,
+        1m,
+        () => run_command(command),
+        _ => if meddling is :rename_over {
+          write_file("next.csv", after)
+          io.rename("next.csv", "export.csv")
+        } else {
+          write_file("export.csv", after)
+        },
+      )
+
+      if outcome.exit_code == 2 and meddling is :overwrite(_) | :revise {
+        expect operation < 20  // By then it has been read, so no read was left out.
+        expect outcome.stdout == "" and outcome.stderr.starts_with("trayheat: export.csv: ")
+        expect read_file_bytes("log") == had
+      } else {
+        expect undisturbed.has((outcome, read_file_bytes("log")))
+      }
+    }
+  })
+}
