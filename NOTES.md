@@ -25,6 +25,7 @@
 13. Packing a logger's overlapping exports in turn with `--skip-old` gives the same readings as
     trimming each by hand and packing it.
 14. Without `--skip-old`, no row of readings is ever skipped.
+15. `pack` never saves a mix of two exports from one file, within the limit that README.md gives.
 
 ## Other rules
 - Times are kept to the second and printed in UTC. A fraction of a second is dropped, so a segment
@@ -59,6 +60,8 @@
   and a dump has them in the order in which they were first seen.
 - `pack` replaces the whole file, so it needs room for a second copy, and another hard link to the
   log keeps the old readings. It refuses an existing file that isn't a log, even an empty one.
+- An overwritten input is reported ahead of any bad row in it, which may be in neither export. Writing
+  the same bytes again, or touching the file, doesn't count as an overwrite.
 - If `pack` can't print its summary, it exits with 2 and says that the run was saved.
 
 ### Skipping old rows

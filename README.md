@@ -54,6 +54,21 @@ about 120 bytes for each excursion. A survey is about as fast as a report, and n
 for each line that it prints.
 The file's format is at the top of [src/log_format.stet](src/log_format.stet).
 
+## If an export changes during `pack`
+A file that's added to is packed as far as it went when `pack` began on it, and one that's renamed over
+is packed as it was. If it's overwritten, `pack` takes one export whole, or else names the file, saves
+nothing and exits with 2, so run it again. That goes for `< export.csv` too. To tell, it reads the file
+a second time, and compares 64-bit checksums. These overwrites can't be noticed:
+- One that began before `pack` first read the file, and is unfinished when `pack` is done with it. If
+  the file was emptied first, it looks like one that's being added to, and just its start is packed.
+  If it wasn't, and the writer stalls, a mix may be packed.
+- One that leaves the first and last 4 KB as they were, and all that `pack` has read so far. The file
+  is packed as `pack` finds it, up to its old size.
+- Any behind a pipe, as in `cat export.csv | trayheat pack LOG`, or behind a standard input that's
+  partly read already, or is open for writing too.
+
+So it's safest to have the logger write a new file, and rename it over the old one.
+
 ## Packing an export that overlaps the log
 A row is old if it isn't later than the last reading that its own segment has in the log.
 `pack --skip-old` skips the old rows, and packs the rest. It's about as fast as `pack` without it.
@@ -193,6 +208,8 @@ The rules:
   half-minute period of a small log. A script checks surveys of half a year against the report.
 - That overlapping exports give the same file, byte for byte, with `--skip-old` as when they're trimmed
   by hand, on generated exports and on half a year of them.
+- That an export which is overwritten, added to or renamed over, before any of `pack`'s file operations,
+  is packed whole or refused. A script tries that on the built program, and with `< export.csv`.
 - After a kill, a power cut or a disk error, a run is all there or not at all. Runs at the same time
   take turns.
 - That damage changes the checksum, for each flipped bit and each cut of a small log. The checksum is

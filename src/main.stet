@@ -1,6 +1,7 @@
 // trayheat packs cable tray temperatures into a log, and reports the segments that ran too hot.
 // This is the only module that reads or writes anything.
 import cli
+import crc
 import io
 import system
 import ./heat_log { HeatLog, Overlap }
@@ -75,9 +76,11 @@ claim never uses files except [files.read, save]
 fn pack(log_file: cli.File, files: [cli.FileOrDash], options: PackOptions) {
   // The log is only saved once every file has been opened and its rows have been read.
   claim before save(_, _, _) {
-    read_rows.calls.size == max(files.size, 1) and read_rows never failed and every file in files {
-      any io.reader_or_stdin(path) returned _ { path == file.path() }
-    }
+    read_input.calls.size == max(files.size, 1)
+      and read_input never failed
+      and every file in files {
+        any read_input(_, path) returned _ { path == file.path() }
+      }
   }
 
   // The run has the row on every line that was read, and no line was bad or cut short.
@@ -86,11 +89,11 @@ fn pack(log_file: cli.File, files: [cli.FileOrDash], options: PackOptions) {
   claim if succeeds { save returned _ }
 
   var run = HeatLog.new()
-  if files.is_empty() { _ = read_rows(edit run, io.stdin()) }
+  if files.is_empty() { _ = read_input(edit run, none) }
   for file in files {
     invariant has_lines_read(run)
 
-    _ = read_rows(edit run, io.reader_or_stdin(file.path()))
+    _ = read_input(edit run, file.path())
   }
 
   Saved { added, total } = save(log_file, run, options.skip_old)
@@ -170,7 +173,62 @@ type Lines = ProofOnly<List<List<u8>>>
 
 fn note(edit lines: Lines, line: [u8]) { lines = proof_only(lines + [line]) }
 
-fn read_rows(edit run: HeatLog, take input: io.Reader) -> Lines {
+// Reads the rows of a file, or of standard input if there's no path.
+fn read_input(edit run: HeatLog, path: Path?) -> Lines {
+  claim if succeeds { meaning.has_lines(run, result) and run.extends(old run) }
+
+  // It opens the file that it was given, and reads its rows once.
+  claim if succeeds and path is some(named) { io.open(named) returned _ }
+  claim if succeeds {
+    read_rows.calls.size == 1 and any read_rows(_, _, _) returned found { found == result }
+  }
+
+  var seen = Fingerprint { start: 0 }
+  opened = if path is some(named) { io.open(named) } else { io.open_stdin() }
+  file = opened else return read_rows(edit run, io.stdin(), edit seen)
+  stat = file.stat()
+  if stat.kind != :file { return read_rows(edit run, file.reader(), edit seen) }
+
+  // A reader stops at the size that the file had when it was made. If a longer export came just
+  // after that, its start would pass for a file that was added to. So both ends are read first.
+  head = fingerprint(file, 0, sample_size)
+  tail = fingerprint(file, max(stat.size - sample_size, 0), sample_size)
+  lines = read_rows(edit run, file.reader(), edit seen) catch Refused(refused) {
+    // A mix of two exports may have a bad row that's in neither.
+    check_not_overwritten(file, [head, tail, seen])
+    fail refused
+  }
+
+  check_not_overwritten(file, [head, tail, seen])
+  lines
+}
+
+const sample_size = 4096
+
+// Stands for the bytes that were read from one stretch of a file.
+data Fingerprint { start: Size, size: Size = 0, checksum: u64 = 0 }
+
+fn Fingerprint.add(edit self, bytes: [u8]) {
+  @size += bytes.size
+  @checksum = crc.crc64(@checksum, bytes)
+}
+
+fn fingerprint(file: io.File, start: Size, max_bytes: Size) -> Fingerprint {
+  var found = Fingerprint { start }
+  file.read_with(at: start, max_bytes: max_bytes, chunk => found.add(chunk))
+  found
+}
+
+// Fails unless the file still has the bytes that were read. Its size and time can't tell, since
+// adding to it changes those too, and an overwrite may keep both.
+fn check_not_overwritten(file: io.File, stretches: [Fingerprint]) {
+  for before in stretches {
+    if fingerprint(file, before.start, before.size) != before { fail file.error(:changed) }
+  }
+}
+
+// `seen` gains every byte that's read, even if a line is refused.
+fn read_rows(edit run: HeatLog, take input: io.Reader, edit seen: Fingerprint) -> Lines {
   claim if succeeds { meaning.has_lines(run, result) and run.extends(old run) }
 
   // It doesn't stop before the input's end.
@@ -180,6 +238,10 @@ fn read_rows(edit run: HeatLog, take input: io.Reader) -> Lines {
   var lines: Lines = proof_only([])
   while buffer_line(edit input) is some(size) {
     invariant meaning.has_lines(run, lines) and run.extends(old run)
+
+    // A checksum is much faster a buffer at a time than a line at a time.
+    fresh = input.buffered()[seen.size - input.position()..]
+    if not fresh.is_empty() { seen.add(fresh) }
 
     line = input.buffered()[..size]
     note(edit lines, line)
@@ -223,7 +285,7 @@ fn buffer_line(edit input: io.Reader) -> Size? {
 
 // Whether the log has the row on every line that has been read so far.
 spec fn has_lines_read(log: HeatLog) -> Bool {
-  every read_rows(_, _) returned lines { meaning.has_lines(log, lines) }
+  every read_input(_, _) returned lines { meaning.has_lines(log, lines) }
 }
 
 fn print_report(log_file: cli.File) {

@@ -1,6 +1,7 @@
 // These tests run the real main on a simulated machine.
 import server/scenarios {
-  CommandResult, check_all_or_nothing, check_concurrent, read_file_bytes, run_command, write_file,
+  CommandResult, check_all_or_nothing, check_concurrent, read_file_bytes, remove_file, run_command,
+  write_file,
 }
 import sim
 import ./model { Row }
@@ -1077,7 +1078,7 @@ test "whenever an export is changed, pack takes one version whole, or refuses an
       (run_command(command), read_file_bytes("log"))
     })
 
-    for operation in 1..=20 {
+    for operation in 1..=30 {
       write_file("log", had)
       write_file("export.csv", before)
       (outcome, _) = sim.pause_at_file_operation(
@@ -1093,12 +1094,38 @@ test "whenever an export is changed, pack takes one version whole, or refuses an
       )
 
       if outcome.exit_code == 2 and meddling is :overwrite(_) | :revise {
-        expect operation < 20  // By then it has been read, so no read was left out.
+        expect operation < 30  // By then it has been read, so no read was left out.
         expect outcome.stdout == "" and outcome.stderr.starts_with("trayheat: export.csv: ")
         expect read_file_bytes("log") == had
       } else {
         expect undisturbed.has((outcome, read_file_bytes("log")))
       }
+    }
+  })
+}
+
+// Returns the log that's made if export.csv changes to `after` just before that file operation.
+fn log_if_changed(before: Str, after: Str, operation: Int) -> List<u8>? {
+  if read_file_bytes("log") is not none { remove_file("log") }
+  write_file("export.csv", before)
+  _ = sim.pause_at_file_operation(
+    operation,
+    1m,
+    () => run_command("pack log export.csv"),
+    _ => write_file("export.csv", after),
+  )
+
+  read_file_bytes("log")
+}
+
+test "once pack has read anything, it notices an overwrite that stalls halfway" with scenarios {
+  (before, after) = (wide_rows(0, 10, _ => 41), wide_rows(0, 10, _ => 95))
+  halfway = after[..5120] + before[5120..]
+  operation = each(1..=30)
+  with_tool(() => {
+    has_read = log_if_changed(before, after, operation) != log_if_changed(after, after, operation)
+    if has_read and log_if_changed(before, halfway, operation) is some(log) {
+      expect log == log_if_changed(before, before, operation)
     }
   })
 }
