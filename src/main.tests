@@ -1129,3 +1129,29 @@ test "once pack has read anything, it notices an overwrite that stalls halfway" 
     }
   })
 }
+
+const barely_over = """
+  2027-01-04T09:00:00Z,A,70.29,70.3
+  2027-01-06T09:00:00Z,A,60,70.3
+  2027-01-04T09:00:00Z,B,40,70
+  2072-01-04T09:01:00Z,B,40,70
+
+  """
+
+test "an old row that's hotter than the log's reading, or has a lower limit, refuses the run"
+    with scenarios {
+  late = each(
+    "2027-01-05T09:00:00Z,A,150,70.3\n2027-01-07T09:00:00Z,A,61,70.3\n",
+    "2027-01-05T09:00:00Z,A,70.29,60\n",
+  )
+
+  with_tool(() => {
+    expect run_command("pack log", input: barely_over)
+      == printed("packed 4 readings, and the log has 4\n")
+    before = read_file_bytes("log")
+    expect run_command("pack --skip-old log", input: late) == refused(
+      "log: segment A: the reading at 2027-01-05T09:00:00Z isn't later than the one at 2027-01-06T09:00:00Z, and skipping it would hide an excursion"
+    )
+    expect read_file_bytes("log") == before
+  })
+}
