@@ -987,7 +987,7 @@ test "an export that disagrees with the log is trimmed, unless that would hide a
     var had = List<Row>()
     check_skipping(rows_of(first), edit had)
     by_hand = had + model.trimmed(export, had)
-    if export.any(row => model.would_miss(by_hand, row)) {
+    if export.any(row => model.would_hide(by_hand, row)) {
       outcome = run_command("pack --skip-old log", input: model.csv(export))
       expect outcome.exit_code == 1 and outcome.stdout == ""
       expect outcome.stderr.ends_with("skipping it would hide an excursion\n")

@@ -64,10 +64,15 @@ pub fn trimmed(export: [Row], had: [Row]) -> List<Row> {
   export.filter(row => not had.any(kept => kept.name == row.name and kept.seconds >= row.seconds))
 }
 
-// Whether a survey of just the row's second would miss that it's over, in a log with these rows.
-pub fn would_miss(rows: [Row], row: Row) -> Bool {
+// Whether the row is over its limit, and a survey of just its second, in a log with these rows,
+// would miss that, or show a lower peak or a higher limit.
+pub fn would_hide(rows: [Row], row: Row) -> Bool {
   own = rows.filter(other => other.name == row.name)
-  is_over(row) and cut_lines(own, row.seconds, row.seconds + 1, false).is_empty()
+  shown = cut_lines(own, row.seconds, row.seconds + 1, false).flat_map(each => each.rows)
+  is_over(row)
+    and not shown.any(
+      kept => packed(kept.measured) >= packed(row.measured) and kept.limit <= row.limit
+    )
 }
 
 // A survey's options, with the times in seconds and the others in minutes.

@@ -13,10 +13,10 @@ pub data HiddenExcursion { overlap: Overlap }
 pub fn append_new(edit log: HeatLog, run: HeatLog) {
   claim if succeeds { is_after_skipping(log, old log, run) }
 
-  // No excursion is lost with the readings that are skipped.
+  // No excursion is lost with the readings that are skipped, or looks any cooler.
   claim if succeeds { shows_excursions(log, run) }
 
-  // An overlap is refused only if an old reading is over its limit at a time when the log wasn't.
+  // An overlap is refused only if the log would look cooler than an old reading over its limit.
   claim succeeds == every name: Text { hides_nothing(run.history(name), (old log).history(name)) }
 
   spec before = log
@@ -98,7 +98,9 @@ fn first_hidden(readings: [Reading], kept: Segment) -> Reading? {
 
 fn is_over_at(history: [Reading], time: Seconds) -> Bool {
   proved require are_in_order(history)
-  claim result == was_over_at(history, time)
+  claim result == any i in 0..history.size {
+    stands_at(history, i, time) and excursions.is_over(history[i])
+  }
 
   taken = history.partition_point(reading => reading.time <= time)
   taken > 0 and is_over(history[taken - 1])
@@ -121,18 +123,21 @@ spec fn new_in(run: [Reading], had: [Reading]) -> [Reading] {
   run.filter(reading => is_new(reading, had))
 }
 
-// Whether the latest reading at or before that time is over its limit.
-spec fn was_over_at(history: [Reading], time: Int) -> Bool {
-  any i in 0..history.size {
-    excursions.is_over(history[i])
-      and history[i].time <= time
-      and (i + 1 == history.size or time < history[i + 1].time)
-  }
+// Whether the reading at `i` is the latest at or before that time.
+spec fn stands_at(history: [Reading], i: Int, time: Int) -> Bool {
+  0 <= i < history.size
+    and history[i].time <= time
+    and (i + 1 == history.size or time < history[i + 1].time)
 }
 
-// If the reading is over its limit, then so is the history at its time.
+// If the reading is over its limit, then at its time the history is at least as hot, under a limit
+// that's no higher.
 spec fn is_shown(reading: Reading, history: [Reading]) -> Bool {
-  not excursions.is_over(reading) or was_over_at(history, reading.time)
+  not excursions.is_over(reading) or any i in 0..history.size {
+    stands_at(history, i, reading.time)
+      and packing.value_of(history[i].packed) >= packing.value_of(reading.packed)
+      and history[i].limit <= reading.limit
+  }
 }
 
 spec fn hides_nothing(run: [Reading], had: [Reading]) -> Bool {
@@ -146,7 +151,8 @@ pub spec fn is_after_skipping(now: HeatLog, before: HeatLog, run: HeatLog) -> Bo
   }
 }
 
-// Whether the log has each segment as over its limit whenever one of the run's readings was.
+// Whether the log has each segment as over its limit, by no less, whenever one of the run's
+// readings was.
 pub spec fn shows_excursions(log: HeatLog, run: HeatLog) -> Bool {
   every name: Text {
     every reading in run.history(name) { is_shown(reading, log.history(name)) }
