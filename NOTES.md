@@ -1,10 +1,7 @@
 # Notes
 
 ## Open questions about the spec
-- Should `--skip-old` skip an old row that's over its limit, when the log doesn't show the segment as
-  over at that time? The ticket skips every old row, but then `pack` would succeed and the report or a
-  survey would miss the segment, against rules 3 and 10. So for now that run is refused. It can happen
-  after a row dated 2072, or if exports are packed out of turn, but never for a repeat of a packed row.
+None.
 
 ## Rules that must always hold
 1. A packed reading is never lower than what was measured, and is less than one 16-bit step higher.
@@ -26,6 +23,7 @@
     trimming each by hand and packing it.
 14. Without `--skip-old`, no row of readings is ever skipped.
 15. `pack` never saves a mix of two exports from one file, within the limit that README.md gives.
+16. Skipping an old row never makes an excursion look cooler than that row was.
 
 ## Other rules
 - Times are kept to the second and printed in UTC. A fraction of a second is dropped, so a segment
@@ -70,7 +68,8 @@
 - An old row needn't match the log. One with other values, or one that would fill a gap, is skipped
   too, and the log keeps what it had.
 - But an old row that would be packed as over its limit, even within rounding, refuses the run unless
-  the log's latest reading of that segment at or before that time is over its own limit.
+  the log's latest reading of that segment at or before that time is at least as hot, and has a limit
+  that's no higher. They're compared as packed. The whole run is refused, with its other segments.
 - Old rows are checked like any others, so a bad one, one with no line ending, or one that's out of
   order within the run refuses it.
 - With the option, the summary always has "skipped", even for 0. It counts rows of readings, and has

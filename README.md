@@ -87,10 +87,11 @@ A row is old if it isn't later than the last reading that its own segment has in
 Pack one export at a time, oldest first. Within a run, each segment's rows must still be in order with
 no repeats, and a row that's bad or cut short still refuses the run, even if it's old.
 
-An old row needn't match the log. But if it's over its limit at a time when the log doesn't have its
-segment as over, the run is refused, since the report or a survey would miss that excursion. A repeat
-of a packed row is never such a row. If the later time in the message is wrong, see "Removing a wrong
-row". Otherwise take note of the excursion, and delete its rows from the export.
+An old row needn't match the log. But one that's over its limit is skipped only if the log's latest
+reading of its segment, at or before that time, is at least as hot and has a limit that's no higher.
+Otherwise the run is refused, since the report or a survey would miss that excursion, or make it look
+cooler. A repeat of a packed row is never such a row. If the later time in the message is wrong, see
+"Removing a wrong row". Otherwise take note of the excursion, and delete its rows from the export.
 
     $ echo 2027-01-04T09:01:00Z,T-01,95,70 | trayheat pack --skip-old daily.thl
     trayheat: daily.thl: segment T-01: the reading at 2027-01-04T09:01:00Z isn't later than the one at 2027-01-04T09:02:00Z, and skipping it would hide an excursion
@@ -132,8 +133,8 @@ segment wasn't read, so that a dead sensor doesn't look all clear.
 ## Removing a wrong row
 Times aren't checked against this computer's clock. So a row dated 2072 for 2027 is packed, and then
 every run that has its segment is refused. With `--skip-old`, that segment's rows are all skipped
-instead, and a survey shows a gap. A row over its limit then refuses the run, but only if the segment
-wasn't over at its last true reading. If it was, every row is skipped, however hot.
+instead, and a survey shows a gap. A row over its limit then refuses the run, unless the segment's last
+true reading was at least as hot, with a limit that's no higher.
 
 To rebuild the log without the wrong row, name it by its segment and its time in UTC, as `dump` prints
 them. No other `pack` may be running, and rebuilt.thl mustn't exist yet.
@@ -177,10 +178,9 @@ The rules:
   The file is replaced in one update, and no other code changes a file.
 - **Skipping old rows.** With `--skip-old`, each segment keeps all that it had, and gains just the
   run's readings that are later. So if an export repeats the end of the log and goes on from there,
-  the log has each reading once. If a skipped row was over its limit, the log shows its segment as over
-  at that time, and the check for an overlap refuses a run only to keep that true. But the skipped
-  row's temperature and limit aren't kept, so the report may show a far lower peak, or even say
-  "within rounding of the limit".
+  the log has each reading once. If a skipped row was over its limit, the log shows its segment at that
+  time as at least as hot, with a limit that's no higher. The check for an overlap refuses a run only to
+  keep that true.
 - **The file.** Whatever log is written is accepted, and reads back with the same names, times,
   readings and limits. A segment's timestamps strictly increase. The header's record count matches
   the records in every file that's written, and in every file that's accepted. Writing readings in

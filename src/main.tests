@@ -576,7 +576,7 @@ test "an old row is skipped though the log has other values, or no reading then"
     "2027-01-04T08:00:00Z,T-01,20,70\n",
     "2027-01-04T09:01:00Z,T-01,50,60\n",
     "2027-01-04T09:01:00Z,T-02,20,70\n",
-    "2027-01-04T09:01:30Z,T-02,99,70\n",
+    "2027-01-04T09:02:30Z,T-02,73.43,71\n",
   )
 
   check_nothing_added(input, printed("packed 0 readings, skipped 1, and the log has 9\n"))

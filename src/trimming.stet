@@ -3,10 +3,9 @@ import ./excursions
 import ./heat_log { HeatLog, Overlap }
 import ./packing
 import ./segment { OutOfOrder, Reading, Segment }
-import ./timestamp { Seconds }
 
-// An old reading is over its limit, at a time when the log doesn't have its segment as over. It
-// can't be added, and without it the report or a survey would miss the segment.
+// An old reading is over its limit, at a time when the log has its segment as cooler, or under a
+// higher limit. It can't be added, and without it the report or a survey would understate the heat.
 pub data HiddenExcursion { overlap: Overlap }
 
 // Adds the run's readings to the log, apart from the old ones.
@@ -81,7 +80,7 @@ fn trim(tray: Segment, kept: Segment) -> Segment fails OutOfOrder {
   trimmed
 }
 
-// Returns the first of these readings that's over its limit at a time when `kept` isn't.
+// Returns the first of these readings that's over its limit, and that `kept` doesn't cover.
 fn first_hidden(readings: [Reading], kept: Segment) -> Reading? {
   claim (result is none) == every reading in readings { is_shown(reading, kept.history()) }
 
@@ -90,20 +89,21 @@ fn first_hidden(readings: [Reading], kept: Segment) -> Reading? {
 
   history = kept.readings()
   for reading in readings {
-    if is_over(reading) and not is_over_at(history, reading.time) { return reading }
+    if is_over(reading) and not is_covered(reading, history) { return reading }
   }
 
   none
 }
 
-fn is_over_at(history: [Reading], time: Seconds) -> Bool {
+// Whether the latest of `history` at or before the reading is at least as hot, and has a limit
+// that's no higher.
+fn is_covered(reading: Reading, history: [Reading]) -> Bool {
   proved require are_in_order(history)
-  claim result == any i in 0..history.size {
-    stands_at(history, i, time) and excursions.is_over(history[i])
-  }
+  claim if excursions.is_over(reading) { result == is_shown(reading, history) }
 
-  taken = history.partition_point(reading => reading.time <= time)
-  taken > 0 and is_over(history[taken - 1])
+  taken = history.partition_point(each => each.time <= reading.time)
+  latest = history[..taken].last() else return false
+  packing.decode(latest.packed) >= packing.decode(reading.packed) and latest.limit <= reading.limit
 }
 
 fn is_over(reading: Reading) -> Bool { packing.decode(reading.packed) > reading.limit }

@@ -38,17 +38,17 @@ test "a run that repeats the end of the log adds only what follows" (
 
 // It's over its limit from 10 until 20, and again from 30.
 fn twice_over() -> HeatLog {
-  log_with([("a", 10, 1), ("a", 20, 0), ("a", 30, 1), ("a", 40, 1)])
+  log_with([("a", 10, 5), ("a", 20, 0), ("a", 30, 5), ("a", 40, 9)])
 }
 
-test "an old reading is skipped if it isn't over its limit, or if the log is over then too" {
-  (time, ticks) = each((9, 0), (10, 0), (25, 0), (10, 5), (19, 5), (30, 5), (40, 5))
+test "an old reading is skipped if it isn't over its limit, or if the log is as hot then" {
+  (time, ticks) = each((9, 0), (10, 0), (25, 0), (10, 5), (19, 5), (30, 5), (40, 5), (40, 9))
   expect without_old(log_with([("a", time, ticks)]), twice_over()).record_count() == 0
 }
 
-test "an old reading over its limit is refused if the log isn't over then" {
-  time = each(9, 20, 29)
-  run = log_with([("b", 0, 1), ("a", 0, 0), ("a", time, 1), ("a", 30, 1), ("a", 41, 1)])
+test "an old reading over its limit is refused if the log is cooler then" {
+  (time, ticks) = each((9, 1), (20, 1), (29, 1), (10, 6), (19, 6), (39, 6), (40, 10))
+  run = log_with([("b", 0, 1), ("a", 0, 0), ("a", time, ticks), ("a", 41, 1)])
   expect without_old(run, twice_over()) fails hidden
     and hidden.overlap == Overlap { name: "a", cause: OutOfOrder { time, last_time: 40 } }
 }
