@@ -1155,3 +1155,65 @@ test "an old row that's hotter than the log's reading, or has a lower limit, ref
     expect read_file_bytes("log") == before
   })
 }
+
+const dead_sensors = """
+  time,segment,temperature,limit
+  2027-01-04T09:00:00Z,T-01,75,70
+  2027-01-04T09:00:00Z,T-02,-999,70
+  2027-01-04T09:00:00Z,T-03,-459.9,70
+  2027-01-04T09:01:00Z,T-01,-999,70
+  2027-01-04T09:05:00Z,T-01,-999,70
+  2027-01-04T09:05:00Z,T-02,-460,70
+  2027-01-04T09:05:00Z,T-03,-459.9,70
+  2027-01-04T09:10:00Z,T-01,-999,70
+  2027-01-04T09:10:00Z,T-02,-9999,70
+  2027-01-04T09:10:00Z,T-03,-127,70
+  2027-01-04T09:12:00Z,T-01,75,70
+  2027-01-04T09:13:00Z,T-01,60,70
+  2027-01-04T09:15:00Z,T-01,60,70
+  2027-01-04T09:15:00Z,T-02,-999,70
+  2027-01-04T09:15:00Z,T-03,-40,70
+  2027-01-04T09:20:00Z,T-02,-999,70
+
+  """
+
+test "a sensor that sends a failure code has a gap, and its readings are still packed"
+    with scenarios {
+  with_tool(() => {
+    expect run_command("pack log", input: dead_sensors)
+      == printed("packed 16 readings, and the log has 16\n")
+    expect run_command("survey log") == printed("""
+      Survey from 2027-01-04T09:00:00Z to 2027-01-04T09:20:00Z
+
+      T-01: 1 excursion, 0:02:00 in all
+        2027-01-04T09:00:00Z to 2027-01-04T09:13:00Z  0:02:00  peak 75, limit 70 (2 joined) (has a gap)
+
+      T-01: no readings from 2027-01-04T09:00:00Z to 2027-01-04T09:12:00Z  0:12:00
+      T-02: no readings from 2027-01-04T09:00:00Z to 2027-01-04T09:20:00Z  0:20:00
+
+      1 of 3 segments to derate, 2 with gaps
+
+      """)
+    expect run_command("report log") == printed("""
+      T-01: 2 excursions, 0:02:00 in all
+        2027-01-04T09:00:00Z to 2027-01-04T09:01:00Z  0:01:00  peak 75, limit 70
+        2027-01-04T09:12:00Z to 2027-01-04T09:13:00Z  0:01:00  peak 75, limit 70
+
+      1 of 3 segments to derate
+
+      """)
+    expect run_command("dump log").stdout.contains("2027-01-04T09:20:00Z,T-02,-999,70\n")
+  })
+}
+
+test "an hour of failure codes is a gap" with scenarios {
+  rows = List.filled_by(61, i => "{timestamp.text(60 * i)},a,-999,70\n").join("")
+  check_survey(rows, "", printed("""
+    Survey from 1970-01-01T00:00:00Z to 1970-01-01T01:00:00Z
+
+    a: no readings from 1970-01-01T00:00:00Z to 1970-01-01T01:00:00Z  1:00:00
+
+    0 of 1 segment to derate, 1 with gaps
+
+    """))
+}
