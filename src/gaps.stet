@@ -1,6 +1,8 @@
 // Finds the stretches of a period in which a segment wasn't read.
+import ./packing
 import ./period { Period }
 import ./segment { Reading }
+import ./temperature { ticks_per_degree }
 import ./timestamp { Seconds }
 
 // It runs from a reading, or the period's start, to the next reading, or the period's end.
@@ -50,8 +52,8 @@ pub spec fn account_for(found: [Gap], readings: [Reading], period: Period, allow
     }
 }
 
-// Whether these times are in the period, more than `allowed` apart, and have no reading between
-// them.
+// Whether these times are in the period, more than `allowed` apart, and have no reading above -460
+// between them.
 spec fn is_silence(
   start: Int,
   end: Int,
@@ -62,7 +64,11 @@ spec fn is_silence(
   period.start <= start
     and end <= period.end
     and end - start > allowed
-    and every reading in readings { not start < reading.time < end }
+    and every reading in readings { not (is_possible(reading) and start < reading.time < end) }
+}
+
+spec fn is_possible(reading: Reading) -> Bool {
+  packing.value_of(reading.packed) > -460 * ticks_per_degree
 }
 
 // Whether any of the gaps, which are in order, shares more than an instant with this stretch.

@@ -809,16 +809,32 @@ table Wait | seconds: Int {
 
 type Minutes = Int where 0 <= it <= 3
 
+// What a sensor may send in place of a temperature.
+table Code   | hundredths: Int {
+  usual      | -99_900
+  just_below | -46_001
+  warmest    | -46_000
+  just_above | -45_999
+}
+
 // A segment's reading, which is taken `wait` after its last, and keeps its limit unless it has one.
-data Taken { tray: Tray, wait: Wait, excess: Excess, limit: Limit? }
+data Taken { tray: Tray, wait: Wait, excess: Excess, limit: Limit?, code: Code? }
 
 fn rows_of(readings: [Taken]) -> List<Row> {
   var rows = List<Row>()
-  for Taken { tray, wait, excess, limit } in readings {
+  for Taken { tray, wait, excess, limit, code } in readings {
     last = rows.last_where(row => row.name == tray.name)
     hundredths = limit?.hundredths else last?.limit else 7030
     seconds = (last?.seconds else 0) + wait.seconds
-    rows.push(Row { seconds, name: tray.name, measured: hundredths + excess, limit: hundredths })
+
+    // A code only takes the place of a cool reading, so there are just as many excursions.
+    measured = if code is some(sent) and excess <= 0 {
+      sent.hundredths
+    } else {
+      hundredths + excess
+    }
+
+    rows.push(Row { seconds, name: tray.name, measured, limit: hundredths })
   }
 
   rows
@@ -1216,4 +1232,17 @@ test "an hour of failure codes is a gap" with scenarios {
     0 of 1 segment to derate, 1 with gaps
 
     """))
+}
+
+test "every period of a log with failure codes matches the model" with scenarios {
+  code = each(Code.all).hundredths
+  measured = [code, code, 7500, code, code, 7500, 6000, code]
+  rows =
+    List.filled_by(8, i => Row { seconds: 60 * i, name: "a", measured: measured[i], limit: 7000 })
+  from = 60 * each(-1..9)
+  with_log_of(rows, () => {
+    options = model.Options { from, gap: 1 }
+    _ = checked_survey(rows, options)
+    for to in from + 60..=540 by 60 { _ = checked_survey(rows, model.Options { ..options, to }) }
+  })
 }

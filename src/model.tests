@@ -100,7 +100,8 @@ pub fn survey(rows: [Row], options: Options) -> Text? {
   var sections = List<(Int, Text, Text)>(), unread = "", with_gaps = 0
   for name in names {
     own = rows.filter(row => row.name == name)
-    stops = [from] + own.map(row => row.seconds).filter(time => from <= time <= to) + [to]
+    heard = own.filter(row => row.measured > -46_000).map(row => row.seconds)
+    stops = [from] + heard.filter(time => from <= time <= to) + [to]
     gaps = List
       .filled_by(stops.size - 1, i => (stops[i], stops[i + 1]))
       .filter(((start, end)) => end - start > 60 * options.gap)
