@@ -18,7 +18,7 @@ None.
     `--join` and `--gap` are.
 11. No time over a limit is lost or counted twice: surveys of adjoining periods that cover the log
     add up to each segment's total in `report`.
-12. A survey always names a segment that went unread in the period for longer than `--gap`.
+12. A survey always names a segment that sent nothing above -460 in the period for longer than `--gap`.
 13. Packing a logger's overlapping exports in turn with `--skip-old` gives the same readings as
     trimming each by hand and packing it.
 14. Without `--skip-old`, no row of readings is ever skipped.
@@ -31,8 +31,8 @@ None.
 - A time far in the future is accepted, since this computer's clock isn't trusted.
 - Without `--skip-old`, a run that overlaps the log is refused whole, with no guess at which readings
   are repeats.
-- A sensor's failure code, such as -999, is taken as a temperature, so it ends an excursion. An empty
-  temperature refuses the run.
+- A sensor's failure code, such as -999, is taken as a temperature everywhere but in a survey's gaps.
+  An empty temperature refuses the run.
 - Every row has its own limit, and is judged by it. A change of limit ends an excursion, and starts a
   new one if the segment is still over.
 - An excursion that's still going at the segment's last reading ends there, and is marked so. Its

@@ -129,6 +129,9 @@ segment wasn't read, so that a dead sensor doesn't look all clear.
   That's from 0 to 100000, and 30 by default. The cool time between them isn't counted.
 - A gap is longer than `--gap` minutes. That's from 1 to 100000, and 5 by default. A gap still counts
   toward an excursion, whose line is then marked `(has a gap)`.
+- For gaps alone, a reading of -460 or below counts as no reading. That's under absolute zero in any
+  unit, so it's a sensor's failure code, such as -999. It's still packed and dumped, ends an excursion,
+  and counts in choosing or refusing a period. Warmer codes, such as -127, aren't recognized.
 
 ## Removing a wrong row
 Times aren't checked against this computer's clock. So a row dated 2072 for 2027 is packed, and then
@@ -196,9 +199,10 @@ The rules:
 - **The survey.** Its period has every reading from `--from` until `--to`. Whatever `--join` and
   `--gap` are, a segment gets a section if it has a packed reading over its limit in the period, or any
   time over its limit there. The section's total is just that time, so the totals of adjoining periods
-  that cover the log add up to the report's. If a segment goes unread in the period for longer than
-  `--gap`, a gap that covers that stretch gets a line under its name. The lines within a section, which
-  cut and join its excursions, are only tested. So are the last line and reading the options.
+  that cover the log add up to the report's. If a segment has no packed reading above -460 in the
+  period for longer than `--gap`, a gap that covers that stretch gets a line under its name. That -460
+  is packed as itself is only tested. So are the lines within a section, which cut and join its
+  excursions, the last line and reading the options.
 
 ## What's only tested
 - The whole text of `report` and `dump`, against a plain model ([src/model.tests](src/model.tests)),

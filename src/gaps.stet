@@ -5,6 +5,9 @@ import ./segment { Reading }
 import ./temperature { ticks_per_degree }
 import ./timestamp { Seconds }
 
+// A reading this low is under absolute zero in any unit, so it's a failure code and doesn't count.
+const warmest_code = -460 * ticks_per_degree
+
 // It runs from a reading, or the period's start, to the next reading, or the period's end.
 pub data Gap { start: Seconds, end: Seconds }
 
@@ -19,7 +22,7 @@ pub fn find(readings: [Reading], period: Period, allowed: Size) -> List<Gap> {
   var found = List<Gap>(), since = period.start
   for at, reading in readings {
     invariant period.start <= since <= period.end
-    invariant every earlier in readings[..at] { earlier.time <= since }
+    invariant every earlier in readings[..at] { earlier.time <= since or not is_possible(earlier) }
     invariant every start: Int {
       every end: Int {
         if is_silence(start, end, readings, period, allowed) and start < since {
@@ -30,6 +33,7 @@ pub fn find(readings: [Reading], period: Period, allowed: Size) -> List<Gap> {
 
     if reading.time <= period.start { continue }
     if reading.time >= period.end { break }
+    if packing.decode(reading.packed) <= warmest_code { continue }
     if reading.time - since > allowed { found.push(Gap { start: since, end: reading.time }) }
     since = reading.time
   }
