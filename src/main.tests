@@ -1246,3 +1246,34 @@ test "every period of a log with failure codes matches the model" with scenarios
     for to in from + 60..=540 by 60 { _ = checked_survey(rows, model.Options { ..options, to }) }
   })
 }
+
+test "--skip-old names each segment that lost rows which the log doesn't have" with scenarios {
+  late = """
+    2027-01-04T09:00:00Z,A,70.29,70.3
+    2027-01-05T09:00:00Z,A,70.31,70.3
+    2027-01-06T09:00:00Z,A,60,70.3
+    2027-01-07T09:00:00Z,A,61,70.3
+
+    """
+
+  stuck = """
+    2027-01-04T09:00:00Z,B,40,70
+    2027-01-05T09:00:00Z,B,45,70
+    2027-01-05T09:00:00Z,C,45,70
+    2027-01-06T09:00:00Z,B,46,70
+
+    """
+
+  with_tool(() => {
+    expect run_command("pack log", input: barely_over).exit_code == 0
+    expect run_command("pack --skip-old log", input: late) == CommandResult {
+      stdout: "packed 1 reading, skipped 3, and the log has 5\n",
+      stderr: "trayheat: log: segment A: skipped 1 row that the log doesn't have, before its reading at 2027-01-06T09:00:00Z\n",
+    }
+
+    expect run_command("pack --skip-old log", input: stuck) == CommandResult {
+      stdout: "packed 1 reading, skipped 3, and the log has 6\n",
+      stderr: "trayheat: log: segment B: skipped 2 rows that the log doesn't have, before its reading at 2072-01-04T09:01:00Z\n",
+    }
+  })
+}
