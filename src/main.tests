@@ -572,14 +572,18 @@ test "an old row that's bad, cut short, repeated or out of order refuses the run
 }
 
 test "an old row is skipped though the log has other values, or no reading then" with scenarios {
-  input = each(
-    "2027-01-04T08:00:00Z,T-01,20,70\n",
-    "2027-01-04T09:01:00Z,T-01,50,60\n",
-    "2027-01-04T09:01:00Z,T-02,20,70\n",
-    "2027-01-04T09:02:30Z,T-02,73.43,71\n",
+  (input, lost_from) = each(
+    ("2027-01-04T08:00:00Z,T-01,20,70\n", "T-01"),
+    ("2027-01-04T09:01:00Z,T-01,50,60\n", ""),
+    ("2027-01-04T09:01:00Z,T-02,20,70\n", ""),
+    ("2027-01-04T09:02:30Z,T-02,73.43,71\n", "T-02"),
   )
 
-  check_nothing_added(input, printed("packed 0 readings, skipped 1, and the log has 9\n"))
+  warning = "trayheat: log: segment {lost_from}: skipped 1 row that the log doesn't have, before its reading at 2027-01-04T09:03:00Z\n"
+  check_nothing_added(input, CommandResult {
+    stdout: "packed 0 readings, skipped 1, and the log has 9\n",
+    stderr: if lost_from == "" { "" } else { warning },
+  })
 }
 
 test "a row dated far ahead doesn't let --skip-old hide its segment's excursions" with scenarios {
@@ -968,13 +972,14 @@ test "a survey has every one of over a thousand segments, lines or gaps" with sc
 }
 
 // Packs the export with --skip-old into `log`, which has the rows `had`. That has to give the same
-// file as packing it into `by_hand` once it's trimmed.
+// file as packing it into `by_hand` once it's trimmed, and to warn of every row that's lost.
 fn check_skipping(export: [Row], edit had: List<Row>) {
-  fresh = model.trimmed(export, had)
+  (fresh, stderr) = (model.trimmed(export, had), model.warnings(export, had))
   had.extend(fresh)
   (added, skipped) = (fresh.size.with_noun("reading"), (export.size - fresh.size).with_commas())
+  stdout = "packed {added}, skipped {skipped}, and the log has {had.size.with_commas()}\n"
   expect run_command("pack --skip-old log", input: model.csv(export))
-    == printed("packed {added}, skipped {skipped}, and the log has {had.size.with_commas()}\n")
+    == CommandResult { stdout, stderr }
   expect run_command("pack by_hand", input: model.csv(fresh)).exit_code == 0
   expect read_file_bytes("log") == read_file_bytes("by_hand")
 }
@@ -1007,6 +1012,7 @@ test "an export that disagrees with the log is trimmed, unless that would hide a
       outcome = run_command("pack --skip-old log", input: model.csv(export))
       expect outcome.exit_code == 1 and outcome.stdout == ""
       expect outcome.stderr.ends_with("skipping it would hide an excursion\n")
+      expect outcome.stderr.lines().size == 1
       expect read_file_bytes("log") == read_file_bytes("by_hand")
     } else {
       check_skipping(export, edit had)
@@ -1275,5 +1281,29 @@ test "--skip-old names each segment that lost rows which the log doesn't have" w
       stdout: "packed 1 reading, skipped 3, and the log has 6\n",
       stderr: "trayheat: log: segment B: skipped 2 rows that the log doesn't have, before its reading at 2072-01-04T09:01:00Z\n",
     }
+  })
+}
+
+test "every cool row of an export is in the log afterward, or is warned of" (
+  first: List<Taken>,
+  second: List<Taken>,
+) with scenarios {
+  with_tool(() => {
+    var had = List<Row>()
+    check_skipping(rows_of(first), edit had)
+    check_skipping(rows_of(second).map(row => Row { ..row, measured: row.limit - 1000 }), edit had)
+  })
+}
+
+test "warnings have commas, go by name, and may be over a thousand" with scenarios {
+  cool = Row { seconds: 0, name: "a", measured: 4000, limit: 7000 }
+  others = List.filled_by(1100, i => Row { ..cool, name: "T{i}" })
+  export = List.filled_by(1100, i => Row { ..cool, seconds: 60 * i }) + others
+  ahead = ([cool] + others).map(row => Row { ..row, seconds: 1_000_000 })
+  expect model.warnings(export, ahead).contains("segment a: skipped 1,100 rows")
+  with_tool(() => {
+    var had = List<Row>()
+    check_skipping(ahead, edit had)
+    check_skipping(export, edit had)
   })
 }

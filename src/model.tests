@@ -64,6 +64,22 @@ pub fn trimmed(export: [Row], had: [Row]) -> List<Row> {
   export.filter(row => not had.any(kept => kept.name == row.name and kept.seconds >= row.seconds))
 }
 
+// The warnings for packing the export into the file `log`, which has the rows `had`. Every row has
+// to end up with a reading at its second, or else be counted here.
+pub fn warnings(export: [Row], had: [Row]) -> Text {
+  kept = Set.of((had + trimmed(export, had)).map(row => (row.name, row.seconds)))
+  var text = ""
+  for name in names_in(export).sorted() {
+    count = export.count(row => row.name == name and not kept.has((name, row.seconds)))
+    if count == 0 { continue }
+    last = had.last_where(row => row.name == name) else panic("a new segment loses nothing")
+    text.add("trayheat: log: segment {name}: skipped {count.with_noun("row")} ")
+    text.add("that the log doesn't have, before its reading at {time_text(last.seconds)}\n")
+  }
+
+  text
+}
+
 // Whether the row is over its limit, and a survey of just its second, in a log with these rows,
 // would miss that, or show a lower peak or a higher limit.
 pub fn would_hide(rows: [Row], row: Row) -> Bool {
