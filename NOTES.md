@@ -70,6 +70,8 @@ None.
 - But an old row that would be packed as over its limit, even within rounding, refuses the run unless
   the log's latest reading of that segment at or before that time is at least as hot, and has a limit
   that's no higher. They're compared as packed. The whole run is refused, with its other segments.
+- The warning of skipped rows leaves out one whose second has a reading in the log, even with other
+  values or a failure code. It comes before the summary, and isn't printed if the save fails.
 - Old rows are checked like any others, so a bad one, one with no line ending, or one that's out of
   order within the run refuses it.
 - With the option, the summary always has "skipped", even for 0. It counts rows of readings, and has

@@ -96,6 +96,14 @@ cooler. A repeat of a packed row is never such a row. If the later time in the m
     $ echo 2027-01-04T09:01:00Z,T-01,95,70 | trayheat pack --skip-old daily.thl
     trayheat: daily.thl: segment T-01: the reading at 2027-01-04T09:01:00Z isn't later than the one at 2027-01-04T09:02:00Z, and skipping it would hide an excursion
 
+Once a run is saved, each segment that had rows skipped at seconds for which the log has no reading of
+it gets a line on standard error, in the report's order. The time is the segment's last before this
+run. If that's wrong, remove its row and pack the export again. The exit code is still 0.
+
+    $ echo 2027-01-04T09:01:00Z,T-01,41.4,70 | trayheat pack --skip-old daily.thl
+    trayheat: daily.thl: segment T-01: skipped 1 row that the log doesn't have, before its reading at 2027-01-04T09:02:00Z
+    packed 0 readings, skipped 1, and the log has 6
+
 ## Surveying a period
 `survey LOG [--from TIME] [--to TIME] [--join MINUTES] [--gap MINUTES]` lists the segments to derate
 in a period, starting with the one that was over its limit longest. Then it lists the gaps in which a
@@ -136,8 +144,8 @@ segment wasn't read, so that a dead sensor doesn't look all clear.
 ## Removing a wrong row
 Times aren't checked against this computer's clock. So a row dated 2072 for 2027 is packed, and then
 every run that has its segment is refused. With `--skip-old`, that segment's rows are all skipped
-instead, and a survey shows a gap. A row over its limit then refuses the run, unless the segment's last
-true reading was at least as hot, with a limit that's no higher.
+instead, with a warning, and a survey shows a gap. A row over its limit then refuses the run, unless
+the segment's last true reading was at least as hot, with a limit that's no higher.
 
 To rebuild the log without the wrong row, name it by its segment and its time in UTC, as `dump` prints
 them. No other `pack` may be running, and rebuilt.thl mustn't exist yet.

@@ -12,7 +12,7 @@ import ./report
 import ./rows
 import ./survey
 import ./timestamp { Seconds }
-import ./trimming
+import ./trimming { Loss }
 
 // Packs cable tray temperatures into a log, and reports the segments to derate.
 data Options { command: Command }
@@ -96,7 +96,9 @@ fn pack(log_file: cli.File, files: [cli.FileOrDash], options: PackOptions) {
     _ = read_input(edit run, file.path())
   }
 
-  Saved { added, total } = save(log_file, run, options.skip_old)
+  Saved { added, total, losses } = save(log_file, run, options.skip_old)
+  for loss in losses { warn("{log_file}: {describe_loss(loss)}") }
+
   var summary = "packed {added.with_noun("reading", "readings")}"
   if options.skip_old {
     summary.add(", skipped {(run.record_count() - added).with_commas()}")
@@ -107,8 +109,8 @@ fn pack(log_file: cli.File, files: [cli.FileOrDash], options: PackOptions) {
   }
 }
 
-// How many readings a run added, and how many the log has now.
-data Saved { added: Int, total: Size }
+// How many readings a run added, how many the log has now, and what was lost by skipping old ones.
+data Saved { added: Int, total: Size, losses: List<Loss> = [] }
 
 // Adds the run to the log's file. The file is replaced in one step, so its header and its records
 // can never disagree. Old rows are picked out in that step too, since another run may be adding
@@ -148,6 +150,7 @@ fn save(log_file: cli.File, run: HeatLog, skips_old: Bool) -> Saved {
 
     var log = if contents is some(bytes) { decode(log_file, bytes) } else { HeatLog.new() }
     count_before = log.record_count()
+    losses = if skips_old { trimming.losses(run, log) } else { List<Loss>() }
     {
       if skips_old { trimming.append_new(edit log, run) } else { log.append(run) }
     } catch problem {
@@ -161,7 +164,7 @@ fn save(log_file: cli.File, run: HeatLog, skips_old: Bool) -> Saved {
     }
 
     total = log.record_count()
-    saved = Saved { added: total - count_before, total }
+    saved = Saved { added: total - count_before, total, losses }
     log_format.encode(log)
   })
 
@@ -346,6 +349,11 @@ fn describe(overlap: Overlap) -> Text {
   "segment {overlap.name}: the reading at {time} isn't later than the one at {last_time}"
 }
 
+fn describe_loss(loss: Loss) -> Text {
+  (count, last_time) = (loss.count.with_noun("row", "rows"), timestamp.text(loss.last_time))
+  "segment {loss.name}: skipped {count} that the log doesn't have, before its reading at {last_time}"
+}
+
 fn dispatch(command: Command) {
   // Console can't tell its caller that output was lost, so the user would get a panic's exit code.
   claim never uses Console except [io.write_stdout, io.with_stdout]
@@ -361,8 +369,11 @@ fn dispatch(command: Command) {
   }
 }
 
+fn warn(message: Str) { Log.line("trayheat: {system.unquoted_line(message)}") }
+
 fn complain(exit_code: u8, message: Str) -> u8 {
-  io.report(exit_code, "trayheat: {system.unquoted_line(message)}")
+  warn(message)
+  exit_code
 }
 
 fn main() -> u8 {

@@ -169,6 +169,26 @@ pub fn Segment.readings(self) -> List<Reading> {
   readings
 }
 
+// Counts those of `others` that come before the segment's last reading, at a second for which it
+// has none. It goes back through the runs only as far as it must, and unpacks none of them.
+pub fn Segment.count_missed(self, others: Segment) -> Size {
+  readings = others.readings()
+  var missed = 0, left = readings.size, end = @last_time
+  for run in reverse @runs {
+    if left == 0 { break }
+    start = end - run.gap * run.count
+    while left > 0 and readings[left - 1].time > start {
+      left -= 1
+      time = readings[left].time
+      if time < end and (time - start) % run.gap != 0 { missed += 1 }
+    }
+
+    end = start
+  }
+
+  missed
+}
+
 // The time of each reading that the runs stand for.
 pub spec fn times_of(runs: [Run]) -> [Int] {
   claim every time in result { origin < time <= end_of(runs) }

@@ -56,3 +56,23 @@ test "runs have to match their readings, and end in time" {
   expect Segment.of_runs([Run { gap: 1, count: each(1, 3), limit: 0 }], two) is none
   expect Segment.of_runs([Run { gap: longest, count: each(2, longest), limit: 0 }], two) is none
 }
+
+fn segment_of(steps: [Step]) -> Segment {
+  var segment = Segment.new(), time = 0
+  for step in steps {
+    time += step + 2
+    segment.add(reading_at(time))
+  }
+
+  segment
+}
+
+test "a reading is missed if it's before the last, and at a second that has none" (
+  first: List<Step>,
+  second: List<Step>,
+) {
+  (kept, others) = (segment_of(first), segment_of(second))
+  times = kept.readings().map(reading => reading.time)
+  expect kept.count_missed(others) == others.readings()
+    .count(other => not times.has(other.time) and times.any(time => time > other.time))
+}

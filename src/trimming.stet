@@ -3,10 +3,29 @@ import ./excursions
 import ./heat_log { HeatLog, Overlap }
 import ./packing
 import ./segment { OutOfOrder, Reading, Segment }
+import ./timestamp { Seconds }
 
 // An old reading is over its limit, at a time when the log has its segment as cooler, or under a
 // higher limit. It can't be added, and without it the report or a survey would understate the heat.
 pub data HiddenExcursion { overlap: Overlap }
+
+// `count` of a segment's old readings are at seconds for which the log has none. `last_time` is
+// that of its last reading in the log.
+pub data Loss { name: Text, count: Size, last_time: Seconds }
+
+// Returns what skipping the run's old readings would lose, in the order of the segments' names.
+pub fn losses(run: HeatLog, log: HeatLog) -> List<Loss> {
+  var all = List<Loss>()
+  for name, tray in run.segments {
+    kept = log.segments.get(name) else continue
+    (_, last_time) = kept.time_range() else continue
+    count = kept.count_missed(tray)
+    if count > 0 { all.push(Loss { name, count, last_time }) }
+  }
+
+  all.sort_by(loss => loss.name[..])
+  all
+}
 
 // Adds the run's readings to the log, apart from the old ones.
 pub fn append_new(edit log: HeatLog, run: HeatLog) {

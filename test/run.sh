@@ -45,6 +45,13 @@ if [ -c /dev/full ]; then
   expect_exit 0 "$PROGRAM" dump trays.thl
   expect_text out '2027-01-04T09:06:00Z,T-01,66,70'
 
+  # The warning of a lost row doesn't depend on the summary, and the exit code doesn't depend on it.
+  echo '2027-01-04T09:03:00Z,T-01,66,70' > late.csv
+  expect_exit 2 to_full_disk "$PROGRAM" pack --skip-old trays.thl late.csv
+  expect_text err "trayheat: trays.thl: segment T-01: skipped 1 row that the log doesn't have"
+  "$PROGRAM" pack --skip-old trays.thl late.csv > out 2> /dev/full
+  expect_text out 'packed 0 readings, skipped 1, and the log has 3'
+
   expect_exit 2 to_full_disk "$PROGRAM" report trays.thl
   expect_exit 2 to_full_disk "$PROGRAM" survey trays.thl
   expect_exit 2 to_full_disk "$PROGRAM" dump trays.thl
