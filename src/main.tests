@@ -1,7 +1,7 @@
 // These tests run the real main on a simulated machine.
 import server/scenarios {
   CommandResult, check_all_or_nothing, check_concurrent, read_file_bytes, remove_file, run_command,
-  write_file,
+  set_disk_fault, write_file,
 }
 import sim
 import ./model { Row }
@@ -1305,5 +1305,19 @@ test "warnings have commas, go by name, and may be over a thousand" with scenari
     var had = List<Row>()
     check_skipping(ahead, edit had)
     check_skipping(export, edit had)
+  })
+}
+
+test "if a save's last sync fails, pack says that the run may have been saved" with scenarios {
+  with_tool(() => {
+    expect run_command("pack log monday").exit_code == 0
+    set_disk_fault(:error_after(1))
+    outcome = run_command("pack log tuesday")
+    set_disk_fault(:ok)
+    expect run_command("dump log").stdout.contains("T-03")
+    expect outcome == CommandResult {
+      exit_code: 2,
+      stderr: "trayheat: log: the system reported an error, and the run may have been saved\n",
+    }
   })
 }
