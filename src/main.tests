@@ -1,7 +1,7 @@
 // These tests run the real main on a simulated machine.
 import server/scenarios {
-  CommandResult, check_all_or_nothing, check_concurrent, read_file_bytes, remove_file, run_command,
-  set_disk_fault, write_file,
+  CommandResult, check_all_or_nothing, check_concurrent, main_host, read_file_bytes, remove_file,
+  run_command, set_disk_fault, write_file,
 }
 import sim
 import ./model { Row }
@@ -1319,5 +1319,35 @@ test "if a save's last sync fails, pack says that the run may have been saved" w
       exit_code: 2,
       stderr: "trayheat: log: the system reported an error, and the run may have been saved\n",
     }
+  })
+}
+
+test "whichever call to the disk fails, pack never changes the log without saying so"
+    with scenarios {
+  (has_log, call) = (each(false, true), each(0..=60))
+  command = each("pack log tuesday", "pack --skip-old log monday tuesday")
+  with_tool(() => {
+    if has_log { expect run_command("pack log monday").exit_code == 0 }
+    before = read_file_bytes("log")
+    main_host().edit_disk(disk => { disk.failing_calls = [call] })
+    outcome = run_command(command)
+    not_reached = main_host().edit_disk(disk => replace(edit disk.failing_calls, []))
+    if call == 60 { expect not not_reached.is_empty() }  // So no call was left out.
+
+    if outcome.exit_code != 0 and read_file_bytes("log") != before {
+      expect outcome.exit_code == 2 and outcome.stdout == ""
+      expect outcome.stderr.starts_with("trayheat: log: ")
+      expect outcome.stderr.contains("the run may have been saved")
+    }
+  })
+}
+
+test "a save that can't have happened doesn't say that it may have" with scenarios {
+  with_tool(() => {
+    expect run_command("pack absent/log monday")
+      == CommandResult { exit_code: 2, stderr: "trayheat: absent/log: no such file or folder\n" }
+    set_disk_fault(:full)
+    expect run_command("pack log monday")
+      == CommandResult { exit_code: 2, stderr: "trayheat: log: the disk is full\n" }
   })
 }
