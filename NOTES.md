@@ -60,6 +60,8 @@ None.
   log keeps the old readings. It refuses an existing file that isn't a log, even an empty one.
 - An overwritten input is reported ahead of any bad row in it, which may be in neither export. Writing
   the same bytes again, or touching the file, doesn't count as an overwrite.
+- "The run may have been saved" is said of any disk error in writing the new log that the system gives
+  no reason for, since one just before it takes the old log's place looks the same as one just after.
 - If `pack` can't print its summary, it exits with 2 and says that the run was saved.
 
 ### Skipping old rows

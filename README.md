@@ -44,7 +44,8 @@ blank or has the column names may go without. If you know that a file is whole, 
 Times are RFC 3339, with a zone. Temperatures and limits are decimals from -65504 to 65504, both in
 the same unit. The exit code is 1 if the readings, the log or a survey's period are refused, 2 for a
 wrong command line or a file that can't be read or written, and otherwise 0, even if segments are
-flagged.
+flagged. If a failed save may have left the run in the log, the message says "the run may have been
+saved". Once the disk works, pack the run again with `--skip-old`, which is right either way.
 
 A reading takes 2 bytes if the logger keeps an even pace, and about 3 if it wavers. Half a year of
 100 segments (26 million readings, 1.1 GB of CSV) packs into 53 MB in about 6 seconds, and a report
@@ -222,8 +223,8 @@ The rules:
   by hand, on generated exports and on half a year of them.
 - That an export which is overwritten, added to or renamed over, before any of `pack`'s file operations,
   is packed whole or refused. A script tries that on the built program, and with `< export.csv`.
-- After a kill, a power cut or a disk error, a run is all there or not at all. Runs at the same time
-  take turns.
+- After a kill, a power cut or a disk error, a run is all there or not at all. If it's there after a
+  disk error, `pack` has said that it may be. Runs at the same time take turns.
 - That damage changes the checksum, for each flipped bit and each cut of a small log. The checksum is
   checked each time that a log is read. A file that has a true checksum, but that `pack` didn't
   write, is tested to be refused or to give a sound log.

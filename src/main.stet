@@ -65,6 +65,9 @@ Time is FromText {
 // The readings or the log can't be used as they are.
 type Refused { message: Text }
 
+// The save failed, but perhaps only after the new file had taken the log's place.
+type SaveInDoubt { cause: io.Error }
+
 // The run is in the log, but the line that says so couldn't be printed.
 type SummaryLost { cause: io.Error }
 
@@ -124,7 +127,7 @@ fn save(log_file: cli.File, run: HeatLog, skips_old: Bool) -> Saved {
   claim io.update.calls.size <= 1
   claim never uses files except [io.update]
 
-  var saved = Saved { added: 0, total: 0 }
+  var saved: Saved? = none
   io.update(log_file.path(), contents => {
     // A damaged file is never replaced.
     claim if succeeds and contents is some(bytes) { log_format.is_sealed(bytes) }
@@ -166,9 +169,13 @@ fn save(log_file: cli.File, run: HeatLog, skips_old: Bool) -> Saved {
     total = log.record_count()
     saved = Saved { added: total - count_before, total, losses }
     log_format.encode(log)
-  })
+  }) catch io.Error(cause) {
+    // A save that fails for any reason but `other` has changed nothing.
+    if saved is not none and cause.reason is :other { fail SaveInDoubt { cause } }
+    fail cause
+  }
 
-  saved
+  saved else panic("an update that succeeds has called its function")
 }
 
 // The lines that an input had, with their endings. They're only for claims, and take no memory.
@@ -382,6 +389,7 @@ fn main() -> u8 {
     return match failure {
       Refused(refused) => complain(1, refused.message)
       io.Error(e) => complain(2, e.unquoted())
+      SaveInDoubt(doubt) => complain(2, "{doubt.cause.unquoted()}, and the run may have been saved")
       SummaryLost(lost) =>
         complain(2, "the run was saved, but its summary was lost: {lost.cause.unquoted()}")
     }
