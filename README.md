@@ -192,7 +192,8 @@ The rules:
   run's readings that are later. So if an export repeats the end of the log and goes on from there,
   the log has each reading once. If a skipped row was over its limit, the log shows its segment at that
   time as at least as hot, with a limit that's no higher. The check for an overlap refuses a run only to
-  keep that true.
+  keep that true. The segments that would lose rows which the log doesn't have are found, each with the
+  right count. That each then gets its warning is only tested.
 - **The file.** Whatever log is written is accepted, and reads back with the same names, times,
   readings and limits. A segment's timestamps strictly increase. The header's record count matches
   the records in every file that's written, and in every file that's accepted. Writing readings in
@@ -220,7 +221,7 @@ The rules:
 - The whole text of `survey`, against the same model, on generated logs and periods, and on every
   half-minute period of a small log. A script checks surveys of half a year against the report.
 - That overlapping exports give the same file, byte for byte, with `--skip-old` as when they're trimmed
-  by hand, on generated exports and on half a year of them.
+  by hand, on generated exports and on half a year of them. The warnings are compared with the model's.
 - That an export which is overwritten, added to or renamed over, before any of `pack`'s file operations,
   is packed whole or refused. A script tries that on the built program, and with `< export.csv`.
 - After a kill, a power cut or a disk error, a run is all there or not at all. If it's there after a

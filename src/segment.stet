@@ -172,21 +172,65 @@ pub fn Segment.readings(self) -> List<Reading> {
 // Counts those of `others` that come before the segment's last reading, at a second for which it
 // has none. It goes back through the runs only as far as it must, and unpacks none of them.
 pub fn Segment.count_missed(self, others: Segment) -> Size {
+  claim result == others.history().count(other => @misses(other.time))
+
   readings = others.readings()
   var missed = 0, left = readings.size, end = @last_time
-  for run in reverse @runs {
+  for at, run in reverse @runs {
+    invariant end == end_of(@runs[..at])
+    invariant missed == readings[left..].count(other => @misses(other.time))
+    invariant if at < @runs.size {
+      every other in readings[..left] { other.time <= end }
+    }
+
     if left == 0 { break }
     start = end - run.gap * run.count
+    prove start == end_of(@runs[..at])
     while left > 0 and readings[left - 1].time > start {
+      invariant missed == readings[left..].count(other => @misses(other.time))
+      invariant if at + 1 < @runs.size {
+        every other in readings[..left] { other.time <= end }
+      }
+
       left -= 1
       time = readings[left].time
+      proof times_in_run(@runs, at, time)
+      prove @misses(time) == (time < end and (time - start) % run.gap != 0)
       if time < end and (time - start) % run.gap != 0 { missed += 1 }
     }
 
     end = start
   }
 
+  prove every other in readings[..left] { not @misses(other.time) }
   missed
+}
+
+// Whether the segment has a reading after that time, but none at it.
+pub spec fn Segment.misses(self, time: Int) -> Bool {
+  (any later in @history() { time < later.time })
+    and every reading in @history() { reading.time != time }
+}
+
+// Within one run, the readings are at the multiples of its gap.
+proof fn times_in_run(runs: [Run], at: Int, time: Int) {
+  require 0 <= at < runs.size
+  claim end_of(runs[..at + 1]) <= end_of(runs)
+  claim times_of(runs).has(end_of(runs[..at + 1]))
+  claim if end_of(runs[..at]) < time <= end_of(runs[..at + 1]) {
+    times_of(runs).has(time) == ((time - end_of(runs[..at])) % runs[at].gap == 0)
+  }
+
+  before = runs[..runs.size - 1]
+  if at < before.size {
+    times_in_run(before, at, time)
+  } else {
+    steps = (time - end_of(before)) / runs[at].gap
+    prove times_of(runs)[times_of(before).size + runs[at].count - 1] == end_of(runs)
+    prove if 1 <= steps <= runs[at].count {
+      times_of(runs)[times_of(before).size + steps - 1] == end_of(before) + steps * runs[at].gap
+    }
+  }
 }
 
 // The time of each reading that the runs stand for.

@@ -15,6 +15,17 @@ pub data Loss { name: Text, count: Size, last_time: Seconds }
 
 // Returns what skipping the run's old readings would lose, in the order of the segments' names.
 pub fn losses(run: HeatLog, log: HeatLog) -> List<Loss> {
+  // Each segment that would lose readings is there, with their count, and no other segment is.
+  claim every name, _ in run.segments {
+    if missed_count(run, log, name) > 0 {
+      any loss in result { loss.name == name }
+    }
+  }
+
+  claim every loss in result {
+    loss.count > 0 and loss.count == missed_count(run, log, loss.name)
+  }
+
   var all = List<Loss>()
   for name, tray in run.segments {
     kept = log.segments.get(name) else continue
@@ -25,6 +36,11 @@ pub fn losses(run: HeatLog, log: HeatLog) -> List<Loss> {
 
   all.sort_by(loss => loss.name[..])
   all
+}
+
+spec fn missed_count(run: HeatLog, log: HeatLog, name: Text) -> Int {
+  kept = log.segments.get(name) else return 0
+  run.history(name).count(reading => kept.misses(reading.time))
 }
 
 // Adds the run's readings to the log, apart from the old ones.
