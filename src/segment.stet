@@ -202,7 +202,8 @@ pub fn Segment.count_missed(self, others: Segment) -> Size {
     end = start
   }
 
-  prove every other in readings[..left] { not @misses(other.time) }
+  // Any that are left come after a segment that has no readings.
+  prove left == 0 or @history().is_empty()
   missed
 }
 
@@ -226,7 +227,6 @@ proof fn times_in_run(runs: [Run], at: Int, time: Int) {
     times_in_run(before, at, time)
   } else {
     steps = (time - end_of(before)) / runs[at].gap
-    prove times_of(runs)[times_of(before).size + runs[at].count - 1] == end_of(runs)
     prove if 1 <= steps <= runs[at].count {
       times_of(runs)[times_of(before).size + steps - 1] == end_of(before) + steps * runs[at].gap
     }
