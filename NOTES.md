@@ -58,8 +58,8 @@ None.
   and a dump has them in the order in which they were first seen.
 - `pack` replaces the whole file, so it needs room for a second copy, and another hard link to the
   log keeps the old readings. It refuses an existing file that isn't a log, even an empty one.
-- An overwritten input is reported ahead of any bad row in it, which may be in neither export. Writing
-  the same bytes again, or touching the file, doesn't count as an overwrite.
+- An overwritten input is reported ahead of any bad row in it, which may be in neither export. Touching
+  the file, or writing the same bytes in place, doesn't count as an overwrite.
 - "The run may have been saved" is said of any disk error in writing the new log that the system gives
   no reason for, since one just before it takes the old log's place looks the same as one just after.
 - If `pack` can't print its summary, it exits with 2 and says that the run was saved.

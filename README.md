@@ -60,9 +60,9 @@ A file that's added to is packed as far as it went when `pack` began on it, and 
 is packed as it was. If it's overwritten, `pack` takes one export whole, or else names the file, saves
 nothing and exits with 2, so run it again. That goes for `< export.csv` too. To tell, it reads the file
 a second time, and compares 64-bit checksums. These overwrites can't be noticed:
-- One that began before `pack` first read the file, and is unfinished when `pack` is done with it. If
-  the file was emptied first, it looks like one that's being added to, and just its start is packed.
-  If it wasn't, and the writer stalls, a mix may be packed.
+- One that's already under way when `pack` first reads the file. If the file was emptied first, it looks
+  like one that's being added to, and just its start is packed. If it wasn't, and the writer stalls, a
+  mix may be packed.
 - One that leaves the first and last 4 KB as they were, and all that `pack` has read so far. The file
   is packed as `pack` finds it, up to its old size.
 - Any behind a pipe, as in `cat export.csv | trayheat pack LOG`, or behind a standard input that's
