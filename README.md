@@ -61,8 +61,8 @@ is packed as it was. If it's overwritten, `pack` takes one export whole, or else
 nothing and exits with 2, so run it again. That goes for `< export.csv` too. To tell, it reads the file
 a second time, and compares 64-bit checksums. These overwrites can't be noticed:
 - One that's already under way when `pack` first reads the file. If the file was emptied first, it looks
-  like one that's being added to, and just its start is packed. If it wasn't, and the writer stalls, a
-  mix may be packed.
+  like one that's being added to, and just its start is packed, which may be "0 readings". If it wasn't,
+  and the writer stalls, a mix may be packed, or refused with 1 for a row that's bad or out of order.
 - One that leaves the first and last 4 KB as they were, and all that `pack` has read so far. The file
   is packed as `pack` finds it, up to its old size.
 - Any behind a pipe, as in `cat export.csv | trayheat pack LOG`, or behind a standard input that's
