@@ -39,6 +39,86 @@ fn refused(message: Str) -> CommandResult {
   CommandResult { exit_code: 1, stderr: "trayheat: {message}\n" }
 }
 
+// The rows have a Windows file's marks, a quoted name, a leap second and the extreme readings.
+test "every command in turn, on one log" with scenarios {
+  riser = `"Riser, 12"" tray"`
+  windows = "\u{feff}Time,Segment,Temperature,Limit\r\n"
+    + "2016-12-31T23:59:00Z,{riser},70.01,70\r\n"
+    + "2016-12-31T23:59:60Z , {riser} , 71 , 60\r\n"
+    + "2017-01-01T01:00:00+01:00,freezer,-17.99,-18\r\n"
+  piped = """
+    2017-01-02T02:05:09Z,{riser},59,60
+    2017-01-01T00:00:00Z,T-10,70.29,70.3
+    2017-01-01T00:01:00Z,T-10,-65504,70.3
+    2017-01-01T00:02:00Z,T-10,65473,70.3
+    2017-01-01T00:00:00Z,T-2,70,70
+    2017-01-01T00:10:00Z,freezer,-18,-18
+
+    """
+
+  riser_section = """
+    Riser, 12" tray: 2 excursions, 26:06:09 in all
+      2016-12-31T23:59:00Z to 2017-01-01T00:00:00Z  0:01:00  peak 70.0625, limit 70 (until the limit changed)
+      2017-01-01T00:00:00Z to 2017-01-02T02:05:09Z  26:05:09  peak 71, limit 60
+
+    """
+
+  t10_section = """
+    T-10: 2 excursions, 0:01:00 in all
+      2017-01-01T00:00:00Z to 2017-01-01T00:01:00Z  0:01:00  peak 70.3125, limit 70.3 (within rounding of the limit)
+      2017-01-01T00:02:00Z to 2017-01-01T00:02:00Z  0:00:00  peak 65504, limit 70.3 (still over at the last reading)
+
+    """
+
+  freezer_section = """
+    freezer: 1 excursion, 0:10:00 in all
+      2017-01-01T00:00:00Z to 2017-01-01T00:10:00Z  0:10:00  peak -17.984375, limit -18
+
+    """
+
+  with_tool(() => {
+    write_file("windows.csv", windows)
+    expect run_command("pack log windows.csv -", input: piped)
+      == printed("packed 9 readings, and the log has 9\n")
+    expect run_command("report log")
+      == printed("{riser_section}\n{t10_section}\n{freezer_section}\n3 of 4 segments to derate\n")
+    expect run_command("survey log --join 0 --gap 100000") == printed("""
+      Survey from 2016-12-31T23:59:00Z to 2017-01-02T02:05:09Z
+
+      {riser_section}
+      {freezer_section}
+      {t10_section}
+      3 of 4 segments to derate, 0 with gaps
+
+      """)
+
+    good_row = "2017-01-03T00:00:00Z,T-2,41,70\n"
+    expect run_command("pack log", input: "{good_row}2017-01-03T00:01:00Z,T-2,41,7e1\n")
+      == refused("standard input: line 2: the limit must be a decimal number from -65504 to 65504")
+    old_rows = "2017-01-01T00:00:00Z,T-2,20,90\n2017-01-01T00:00:00Z,freezer,-30,-18\n"
+    expect run_command("pack --skip-old log", input: old_rows)
+      == printed("packed 0 readings, skipped 2, and the log has 9\n")
+    expect run_command("dump log") == printed("""
+      time,segment,temperature,limit
+      2016-12-31T23:59:00Z,{riser},70.0625,70
+      2017-01-01T00:00:00Z,{riser},71,60
+      2017-01-02T02:05:09Z,{riser},59,60
+      2017-01-01T00:00:00Z,freezer,-17.984375,-18
+      2017-01-01T00:10:00Z,freezer,-18,-18
+      2017-01-01T00:00:00Z,T-10,70.3125,70.3
+      2017-01-01T00:01:00Z,T-10,-65504,70.3
+      2017-01-01T00:02:00Z,T-10,65504,70.3
+      2017-01-01T00:00:00Z,T-2,70,70
+
+      """)
+
+    expect run_command("pack windows.csv", input: good_row)
+      == refused("windows.csv: it isn't a tray heat log")
+    expect run_command("report absent.thl")
+      == CommandResult { exit_code: 2, stderr: "trayheat: absent.thl: no such file or folder\n" }
+  })
+}
+
 test "later runs are added to the log, which is the same as if they'd come at once" with scenarios {
   with_tool(() => {
     expect run_command("pack log monday") == printed("packed 3 readings, and the log has 3\n")
