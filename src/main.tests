@@ -33,6 +33,14 @@ fn with_tool(scene: fn()) {
   )
 }
 
+// The same, once these rows have been packed into the file `log`.
+fn with_log(csv: Str, scene: fn()) {
+  with_tool(() => {
+    expect run_command("pack log", input: csv).exit_code == 0
+    scene()
+  })
+}
+
 fn printed(stdout: Str) -> CommandResult { CommandResult { stdout } }
 
 fn refused(message: Str) -> CommandResult {
@@ -733,99 +741,101 @@ const busy_hour = """
 
   """
 
-// Surveys a log that has just these rows.
-fn check_survey(rows: Str, options: Str, expected: CommandResult) {
-  with_tool(() => {
-    expect run_command("pack log", input: rows).exit_code == 0
-    expect run_command("survey log {options}".trim()) == expected
-  })
-}
-
 test "a survey covers the whole log, with the worst segment first" with scenarios {
-  check_survey(busy_hour, "", printed("""
-    Survey from 2027-01-04T09:00:00Z to 2027-01-04T10:00:00Z
+  with_log(busy_hour, () => {
+    expect run_command("survey log") == printed("""
+      Survey from 2027-01-04T09:00:00Z to 2027-01-04T10:00:00Z
 
-    T-02: 1 excursion, 0:30:00 in all
-      2027-01-04T09:10:00Z to 2027-01-04T09:40:00Z  0:30:00  peak 80, limit 70 (has a gap)
+      T-02: 1 excursion, 0:30:00 in all
+        2027-01-04T09:10:00Z to 2027-01-04T09:40:00Z  0:30:00  peak 80, limit 70 (has a gap)
 
-    T-01: 1 excursion, 0:20:00 in all
-      2027-01-04T09:05:00Z to 2027-01-04T10:00:00Z  0:20:00  peak 75, limit 70 (3 joined) (still over at the last reading)
+      T-01: 1 excursion, 0:20:00 in all
+        2027-01-04T09:05:00Z to 2027-01-04T10:00:00Z  0:20:00  peak 75, limit 70 (3 joined) (still over at the last reading)
 
-    T-04: 3 excursions, 0:20:00 in all
-      2027-01-04T09:00:00Z to 2027-01-04T09:05:00Z  0:05:00  peak 70.3125, limit 70.3 (within rounding of the limit) (until the limit changed)
-      2027-01-04T09:05:00Z to 2027-01-04T09:10:00Z  0:05:00  peak 66, limit 60 (until the limit changed)
-      2027-01-04T09:10:00Z to 2027-01-04T09:25:00Z  0:10:00  peak 71, limit 70.3 (2 joined)
+      T-04: 3 excursions, 0:20:00 in all
+        2027-01-04T09:00:00Z to 2027-01-04T09:05:00Z  0:05:00  peak 70.3125, limit 70.3 (within rounding of the limit) (until the limit changed)
+        2027-01-04T09:05:00Z to 2027-01-04T09:10:00Z  0:05:00  peak 66, limit 60 (until the limit changed)
+        2027-01-04T09:10:00Z to 2027-01-04T09:25:00Z  0:10:00  peak 71, limit 70.3 (2 joined)
 
-    T-02: no readings from 2027-01-04T09:10:00Z to 2027-01-04T09:40:00Z  0:30:00
-    T-03: no readings from 2027-01-04T09:05:00Z to 2027-01-04T10:00:00Z  0:55:00
+      T-02: no readings from 2027-01-04T09:10:00Z to 2027-01-04T09:40:00Z  0:30:00
+      T-03: no readings from 2027-01-04T09:05:00Z to 2027-01-04T10:00:00Z  0:55:00
 
-    3 of 4 segments to derate, 2 with gaps
+      3 of 4 segments to derate, 2 with gaps
 
-    """))
+      """)
+  })
 }
 
 test "a survey cuts excursions and gaps to its period" with scenarios {
   options = "--from 2027-01-04T10:12:00+01:00 --to 2027-01-04T09:27:00Z --join 4"
-  check_survey(busy_hour, options, printed("""
-    Survey from 2027-01-04T09:12:00Z to 2027-01-04T09:27:00Z
+  with_log(busy_hour, () => {
+    expect run_command("survey log {options}") == printed("""
+      Survey from 2027-01-04T09:12:00Z to 2027-01-04T09:27:00Z
 
-    T-02: 1 excursion, 0:15:00 in all
-      2027-01-04T09:12:00Z to 2027-01-04T09:27:00Z  0:15:00  peak 80, limit 70 (began earlier) (has a gap) (went on later)
+      T-02: 1 excursion, 0:15:00 in all
+        2027-01-04T09:12:00Z to 2027-01-04T09:27:00Z  0:15:00  peak 80, limit 70 (began earlier) (has a gap) (went on later)
 
-    T-01: 2 excursions, 0:10:00 in all
-      2027-01-04T09:12:00Z to 2027-01-04T09:20:00Z  0:08:00  peak 72, limit 70 (began earlier)
-      2027-01-04T09:25:00Z to 2027-01-04T09:27:00Z  0:02:00  peak 73, limit 70 (went on later)
+      T-01: 2 excursions, 0:10:00 in all
+        2027-01-04T09:12:00Z to 2027-01-04T09:20:00Z  0:08:00  peak 72, limit 70 (began earlier)
+        2027-01-04T09:25:00Z to 2027-01-04T09:27:00Z  0:02:00  peak 73, limit 70 (went on later)
 
-    T-04: 2 excursions, 0:08:00 in all
-      2027-01-04T09:12:00Z to 2027-01-04T09:15:00Z  0:03:00  peak 70.3125, limit 70.3 (began earlier) (within rounding of the limit)
-      2027-01-04T09:20:00Z to 2027-01-04T09:25:00Z  0:05:00  peak 71, limit 70.3
+      T-04: 2 excursions, 0:08:00 in all
+        2027-01-04T09:12:00Z to 2027-01-04T09:15:00Z  0:03:00  peak 70.3125, limit 70.3 (began earlier) (within rounding of the limit)
+        2027-01-04T09:20:00Z to 2027-01-04T09:25:00Z  0:05:00  peak 71, limit 70.3
 
-    T-02: no readings from 2027-01-04T09:12:00Z to 2027-01-04T09:27:00Z  0:15:00
-    T-03: no readings from 2027-01-04T09:12:00Z to 2027-01-04T09:27:00Z  0:15:00
+      T-02: no readings from 2027-01-04T09:12:00Z to 2027-01-04T09:27:00Z  0:15:00
+      T-03: no readings from 2027-01-04T09:12:00Z to 2027-01-04T09:27:00Z  0:15:00
 
-    3 of 4 segments to derate, 2 with gaps
+      3 of 4 segments to derate, 2 with gaps
 
-    """))
+      """)
+  })
 }
 
 test "a survey leaves out the readings at --to" with scenarios {
-  check_survey(busy_hour, "--to 2027-01-04T09:05:00Z", printed("""
-    Survey from 2027-01-04T09:00:00Z to 2027-01-04T09:05:00Z
+  with_log(busy_hour, () => {
+    expect run_command("survey log --to 2027-01-04T09:05:00Z") == printed("""
+      Survey from 2027-01-04T09:00:00Z to 2027-01-04T09:05:00Z
 
-    T-04: 1 excursion, 0:05:00 in all
-      2027-01-04T09:00:00Z to 2027-01-04T09:05:00Z  0:05:00  peak 70.3125, limit 70.3 (within rounding of the limit) (until the limit changed)
+      T-04: 1 excursion, 0:05:00 in all
+        2027-01-04T09:00:00Z to 2027-01-04T09:05:00Z  0:05:00  peak 70.3125, limit 70.3 (within rounding of the limit) (until the limit changed)
 
-    1 of 4 segments to derate, 0 with gaps
+      1 of 4 segments to derate, 0 with gaps
 
-    """))
+      """)
+  })
 }
 
 test "a survey may find nothing" with scenarios {
   options = "--from 2027-01-04T09:40:00Z --to 2027-01-04T10:00:00Z --gap 20"
-  check_survey(busy_hour, options, printed("""
-    Survey from 2027-01-04T09:40:00Z to 2027-01-04T10:00:00Z
+  with_log(busy_hour, () => {
+    expect run_command("survey log {options}") == printed("""
+      Survey from 2027-01-04T09:40:00Z to 2027-01-04T10:00:00Z
 
-    0 of 4 segments to derate, 0 with gaps
+      0 of 4 segments to derate, 0 with gaps
 
-    """))
+      """)
+  })
 }
 
 test "a survey may go past the last reading" with scenarios {
   options = "--from 2027-01-04T10:00:00Z --to 2027-01-04T10:06:00Z"
-  check_survey(busy_hour, options, printed("""
-    Survey from 2027-01-04T10:00:00Z to 2027-01-04T10:06:00Z
+  with_log(busy_hour, () => {
+    expect run_command("survey log {options}") == printed("""
+      Survey from 2027-01-04T10:00:00Z to 2027-01-04T10:06:00Z
 
-    T-01: 1 excursion, 0:00:00 in all
-      2027-01-04T10:00:00Z to 2027-01-04T10:00:00Z  0:00:00  peak 74, limit 70 (still over at the last reading)
+      T-01: 1 excursion, 0:00:00 in all
+        2027-01-04T10:00:00Z to 2027-01-04T10:00:00Z  0:00:00  peak 74, limit 70 (still over at the last reading)
 
-    T-01: no readings from 2027-01-04T10:00:00Z to 2027-01-04T10:06:00Z  0:06:00
-    T-02: no readings from 2027-01-04T10:00:00Z to 2027-01-04T10:06:00Z  0:06:00
-    T-03: no readings from 2027-01-04T10:00:00Z to 2027-01-04T10:06:00Z  0:06:00
-    T-04: no readings from 2027-01-04T10:00:00Z to 2027-01-04T10:06:00Z  0:06:00
+      T-01: no readings from 2027-01-04T10:00:00Z to 2027-01-04T10:06:00Z  0:06:00
+      T-02: no readings from 2027-01-04T10:00:00Z to 2027-01-04T10:06:00Z  0:06:00
+      T-03: no readings from 2027-01-04T10:00:00Z to 2027-01-04T10:06:00Z  0:06:00
+      T-04: no readings from 2027-01-04T10:00:00Z to 2027-01-04T10:06:00Z  0:06:00
 
-    1 of 4 segments to derate, 4 with gaps
+      1 of 4 segments to derate, 4 with gaps
 
-    """))
+      """)
+  })
 }
 
 test "an empty log, or a period outside the log, gets no survey" with scenarios {
@@ -835,7 +845,9 @@ test "an empty log, or a period outside the log, gets no survey" with scenarios 
     ("", ""),
   )
 
-  check_survey(rows, options, refused("log: no readings in that period"))
+  with_log(rows, () => {
+    expect run_command("survey log {options}".trim()) == refused("log: no readings in that period")
+  })
 }
 
 test "a bad option is refused before the log is read" with scenarios {
@@ -863,7 +875,7 @@ test "a bad option is refused before the log is read" with scenarios {
 }
 
 // Compares the survey of the file `log`, which has these rows, with the model's, and returns it.
-fn checked_survey(rows: [Row], options: model.Options) -> Text {
+fn survey_against_model(rows: [Row], options: model.Options) -> Text {
   var arguments = "survey log --join {options.join} --gap {options.gap}"
   if options.from is some(time) { arguments.add(" --from {model.time_text(time)}") }
   if options.to is some(time) { arguments.add(" --to {model.time_text(time)}") }
@@ -874,13 +886,6 @@ fn checked_survey(rows: [Row], options: model.Options) -> Text {
   }
 
   outcome.stdout
-}
-
-fn with_log_of(rows: [Row], scene: fn()) {
-  with_tool(() => {
-    expect run_command("pack log", input: model.csv(rows)).exit_code == 0
-    scene()
-  })
 }
 
 // These are all small, so that readings, periods and options often meet to the second.
@@ -958,16 +963,16 @@ test "surveys of adjoining periods match a plain model, and add up to the report
   cuts: List<(Instant, Minutes, Minutes)>,
 ) with scenarios {
   rows = rows_of(readings)
-  with_log_of(rows, () => {
+  with_log(model.csv(rows), () => {
     var totals = Map<Text, Int>(), options = model.Options {}, pages = List<Text>()
     for (instant, join, gap) in cuts.first_items(4).sorted_by(cut => cut.0.among(rows)) {
       to = instant.among(rows)
       if options.from == to { continue }
-      pages.push(checked_survey(rows, model.Options { ..options, to }))
+      pages.push(survey_against_model(rows, model.Options { ..options, to }))
       options = model.Options { from: to, join, gap: gap + 1 }
     }
 
-    pages.push(checked_survey(rows, options))
+    pages.push(survey_against_model(rows, options))
     for page in pages {
       for name, seconds in totals_in(page) { totals.get_or_insert(name, 0) += seconds }
     }
@@ -997,10 +1002,12 @@ test "every period of a log with each kind of excursion matches the model" with 
   })
 
   (from, join) = (30 * each(-1..20), each(0, 1, 2))
-  with_log_of(rows, () => {
+  with_log(model.csv(rows), () => {
     options = model.Options { from, join, gap: 1 }
-    _ = checked_survey(rows, options)
-    for to in from + 30..=600 by 30 { _ = checked_survey(rows, model.Options { ..options, to }) }
+    _ = survey_against_model(rows, options)
+    for to in from + 30..=600 by 30 {
+      _ = survey_against_model(rows, model.Options { ..options, to })
+    }
   })
 }
 
@@ -1016,7 +1023,7 @@ test "by default, excursions 30 minutes apart are joined, and a gap is over 5 mi
 
   page = model.survey(rows, model.Options {}) else panic("it has readings")
   expect page.contains("a: 2 excursions") and page.count("no readings") == 3
-  check_survey(model.csv(rows), "", printed(page))
+  with_log(model.csv(rows), () => { expect run_command("survey log") == printed(page) })
 }
 
 test "a survey may span all time, with the largest options" with scenarios {
@@ -1027,11 +1034,11 @@ test "a survey may span all time, with the largest options" with scenarios {
     limit: 7000,
   })
 
-  with_log_of(rows, () => {
-    page = checked_survey(rows, model.Options { join: 100_000, gap: 100_000 })
+  with_log(model.csv(rows), () => {
+    page = survey_against_model(rows, model.Options { join: 100_000, gap: 100_000 })
     expect page.contains("(2 joined)") and page.count("no readings") == 2
-    _ = checked_survey(rows, model.Options { to: timestamp.earliest })
-    _ = checked_survey(rows, model.Options { from: timestamp.latest })
+    _ = survey_against_model(rows, model.Options { to: timestamp.earliest })
+    _ = survey_against_model(rows, model.Options { from: timestamp.latest })
   })
 }
 
@@ -1043,11 +1050,12 @@ test "a survey has every one of over a thousand segments, lines or gaps" with sc
     limit: 7000,
   }) + List.filled_by(1100, i => Row { seconds: 0, name: "T{i}", measured: 7001, limit: 7000 })
 
-  with_log_of(rows, () => {
-    page = checked_survey(rows, model.Options {})
+  with_log(model.csv(rows), () => {
+    page = survey_against_model(rows, model.Options {})
     expect page.contains("(1,100 joined)")
     expect page.ends_with("1,101 of 1,101 segments to derate, 1,100 with gaps\n")
-    expect checked_survey(rows, model.Options { join: 0, gap: 1 }).contains("a: 1,100 excursions")
+    expect survey_against_model(rows, model.Options { join: 0, gap: 1 })
+      .contains("a: 1,100 excursions")
   })
 }
 
@@ -1102,7 +1110,7 @@ test "an export that disagrees with the log is trimmed, unless that would hide a
 
 test "the count of skipped rows has commas" with scenarios {
   rows = List.filled_by(2200, i => Row { seconds: 60 * i, name: "a", measured: 7001, limit: 7000 })
-  with_log_of(rows[..1100], () => {
+  with_log(model.csv(rows[..1100]), () => {
     expect run_command("pack --skip-old log", input: model.csv(rows))
       == printed("packed 1,100 readings, skipped 1,100, and the log has 2,200\n")
   })
@@ -1310,14 +1318,16 @@ test "a sensor that sends a failure code has a gap, and its readings are still p
 
 test "an hour of failure codes is a gap" with scenarios {
   rows = List.filled_by(61, i => "{timestamp.text(60 * i)},a,-999,70\n").join("")
-  check_survey(rows, "", printed("""
-    Survey from 1970-01-01T00:00:00Z to 1970-01-01T01:00:00Z
+  with_log(rows, () => {
+    expect run_command("survey log") == printed("""
+      Survey from 1970-01-01T00:00:00Z to 1970-01-01T01:00:00Z
 
-    a: no readings from 1970-01-01T00:00:00Z to 1970-01-01T01:00:00Z  1:00:00
+      a: no readings from 1970-01-01T00:00:00Z to 1970-01-01T01:00:00Z  1:00:00
 
-    0 of 1 segment to derate, 1 with gaps
+      0 of 1 segment to derate, 1 with gaps
 
-    """))
+      """)
+  })
 }
 
 test "every period of a log with failure codes matches the model" with scenarios {
@@ -1326,10 +1336,12 @@ test "every period of a log with failure codes matches the model" with scenarios
   rows =
     List.filled_by(8, i => Row { seconds: 60 * i, name: "a", measured: measured[i], limit: 7000 })
   from = 60 * each(-1..9)
-  with_log_of(rows, () => {
+  with_log(model.csv(rows), () => {
     options = model.Options { from, gap: 1 }
-    _ = checked_survey(rows, options)
-    for to in from + 60..=540 by 60 { _ = checked_survey(rows, model.Options { ..options, to }) }
+    _ = survey_against_model(rows, options)
+    for to in from + 60..=540 by 60 {
+      _ = survey_against_model(rows, model.Options { ..options, to })
+    }
   })
 }
 
