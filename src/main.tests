@@ -1116,6 +1116,31 @@ test "the count of skipped rows has commas" with scenarios {
   })
 }
 
+// Packs export.csv into `log`. The export holds `before` until just before that file operation, and
+// then `after`, which is written in place unless `is_renamed_over`.
+fn pack_changing_export(
+  before: Str,
+  after: Str,
+  operation: Int,
+  command: Str = "pack log export.csv",
+  is_renamed_over: Bool = false,
+) -> CommandResult {
+  write_file("export.csv", before)
+  (outcome, _) = sim.pause_at_file_operation(
+    operation,
+    1m,
+    () => run_command(command),
+    _ => if is_renamed_over {
+      write_file("next.csv", after)
+      io.rename("next.csv", "export.csv")
+    } else {
+      write_file("export.csv", after)
+    },
+  )
+
+  outcome
+}
+
 // Three hours of one segment, which is over its limit for the first minute of hour 2. It takes
 // `pack` more than one read.
 fn hours_from(first: Int) -> List<Row> {
@@ -1130,14 +1155,7 @@ fn hours_from(first: Int) -> List<Row> {
 test "an export that's overwritten during pack isn't reported as all clear" with scenarios {
   operation = each(1..=12)
   with_tool(() => {
-    write_file("export.csv", model.csv(hours_from(0)))
-    (outcome, _) = sim.pause_at_file_operation(
-      operation,
-      1m,
-      () => run_command("pack log export.csv"),
-      _ => write_file("export.csv", model.csv(hours_from(2))),
-    )
-
+    outcome = pack_changing_export(model.csv(hours_from(0)), model.csv(hours_from(2)), operation)
     if outcome.exit_code == 0 {
       expect run_command("report log").stdout.ends_with("1 of 1 segment to derate\n")
     } else {
@@ -1190,19 +1208,7 @@ test "whenever an export is changed, pack takes one version whole, or refuses an
 
     for operation in 1..=30 {
       write_file("log", had)
-      write_file("export.csv", before)
-      (outcome, _) = sim.pause_at_file_operation(
-        operation,
-        1m,
-        () => run_command(command),
-        _ => if meddling is :rename_over {
-          write_file("next.csv", after)
-          io.rename("next.csv", "export.csv")
-        } else {
-          write_file("export.csv", after)
-        },
-      )
-
+      outcome = pack_changing_export(before, after, operation, command, meddling is :rename_over)
       if outcome.exit_code == 2 and meddling is :overwrite(_) | :revise {
         expect operation < 30  // By then it has been read, so no read was left out.
         expect outcome.stdout == "" and outcome.stderr.starts_with("trayheat: export.csv: ")
@@ -1217,14 +1223,7 @@ test "whenever an export is changed, pack takes one version whole, or refuses an
 // Returns the log that's made if export.csv changes to `after` just before that file operation.
 fn log_if_changed(before: Str, after: Str, operation: Int) -> List<u8>? {
   if read_file_bytes("log") is not none { remove_file("log") }
-  write_file("export.csv", before)
-  _ = sim.pause_at_file_operation(
-    operation,
-    1m,
-    () => run_command("pack log export.csv"),
-    _ => write_file("export.csv", after),
-  )
-
+  _ = pack_changing_export(before, after, operation)
   read_file_bytes("log")
 }
 
