@@ -1,13 +1,5 @@
+import ./samples { readings_every }
 import ./temperature { ticks_per_degree }
-
-// Makes a reading each minute, from pairs of a temperature and a limit in whole degrees.
-fn minutes(degrees: [(Int, Int)]) -> List<Reading> {
-  List.filled_by(degrees.size, i => Reading {
-    time: 60 * i,
-    packed: packing.round_up(degrees[i].0 * ticks_per_degree),
-    limit: degrees[i].1 * ticks_per_degree,
-  })
-}
 
 fn excursion(start: Seconds, end: Seconds, limit: Int, peak: Int, ending: Ending) -> Excursion {
   Excursion { start, end, limit: limit * ticks_per_degree, peak: peak * ticks_per_degree, ending }
@@ -15,16 +7,16 @@ fn excursion(start: Seconds, end: Seconds, limit: Int, peak: Int, ending: Ending
 
 test "a reading at its limit isn't over it" {
   expect find([]) == []
-  expect find(minutes([(69, 70), (70, 70)])) == []
+  expect find(readings_every(60, [(69, 70), (70, 70)])) == []
 }
 
 test "an excursion lasts until the segment has cooled, or the log ends" {
-  expect find(minutes([(71, 70), (75, 70), (72, 70), (70, 70), (71, 70)]))
+  expect find(readings_every(60, [(71, 70), (75, 70), (72, 70), (70, 70), (71, 70)]))
     == [excursion(0, 180, 70, 75, :cooled), excursion(240, 240, 70, 71, :ongoing)]
 }
 
 test "each reading is judged by its own limit" {
-  expect find(minutes([(71, 70), (71, 60), (71, 90)]))
+  expect find(readings_every(60, [(71, 70), (71, 60), (71, 90)]))
     == [excursion(0, 60, 70, 71, :limit_changed), excursion(60, 120, 60, 71, :limit_changed)]
 }
 
@@ -56,5 +48,5 @@ test "matches a plain search from each start" (degrees: List<(Degrees, Bool)>) {
     expected.push(excursion(60 * first, 60 * min(next, pairs.size - 1), limit, peak, ending))
   }
 
-  expect find(minutes(pairs)) == expected
+  expect find(readings_every(60, pairs)) == expected
 }

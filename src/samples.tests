@@ -1,8 +1,8 @@
-// Builds logs for the tests.
+// Builds readings and logs for the tests.
 import ./heat_log { HeatLog }
 import ./packing
 import ./segment { Reading }
-import ./temperature { Temperature }
+import ./temperature { Temperature, ticks_per_degree }
 
 // There are only a few of each, so that readings often share a segment, a gap or a limit.
 pub type Tray = a | b | c
@@ -31,4 +31,14 @@ pub fn log_of(samples: [Sample], start: Int = 0) -> HeatLog {
   }
 
   log
+}
+
+// Makes a reading every so many seconds from 0, from pairs of a temperature and a limit in whole
+// degrees.
+pub fn readings_every(seconds: Int, degrees: [(Int, Int)]) -> List<Reading> {
+  List.filled_by(degrees.size, i => Reading {
+    time: seconds * i,
+    packed: packing.round_up(degrees[i].0 * ticks_per_degree),
+    limit: degrees[i].1 * ticks_per_degree,
+  })
 }

@@ -1,16 +1,11 @@
 import ./excursions { Ending }
+import ./samples { readings_every }
 import ./temperature { ticks_per_degree }
 
 // Finds the lines from `start` until `end`. There's a reading every 10 seconds from 0, and each is
 // a temperature and a limit in whole degrees.
 fn lines_of(degrees: [(Int, Int)], start: Seconds, end: Seconds, join: Size = 0) -> List<Line> {
-  readings = List.filled_by(degrees.size, i => Reading {
-    time: 10 * i,
-    packed: packing.round_up(degrees[i].0 * ticks_per_degree),
-    limit: degrees[i].1 * ticks_per_degree,
-  })
-
-  find(readings, Period { start, end, includes_end: false }, join)
+  find(readings_every(10, degrees), Period { start, end, includes_end: false }, join)
 }
 
 fn line(start: Seconds, end: Seconds, peak: Int, ending: Ending = :cooled) -> Line {
