@@ -2,7 +2,7 @@ import ./samples { Sample, log_of }
 
 test "two runs make the same log as one" (first: List<Sample>, second: List<Sample>) {
   var log = log_of(first)
-  log.append(log_of(second, start: first.sum(sample => sample.gap.seconds)))
+  log.append(log_of(second, start: first.sum(sample => sample.interval.seconds)))
   expect log.segments.entry_list() == log_of(first + second).segments.entry_list()
   expect log.record_count() == first.size + second.size
 }
@@ -14,7 +14,7 @@ test "the same run can't be added twice" (sample: Sample, others: List<Sample>) 
 }
 
 test "a run is refused if any of its segments overlaps, even after others that don't" {
-  sample = Sample { tray: :a, gap: :second, measured: 0, limit: :zero }
+  sample = Sample { tray: :a, interval: :second, measured: 0, limit: :zero }
   var log = log_of([Sample { ..sample, tray: :c }], start: 2)
   run = log_of([sample, Sample { ..sample, tray: :b }, Sample { ..sample, tray: :c }])
   expect log.append(run) fails overlap

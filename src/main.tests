@@ -5,7 +5,7 @@ import server/scenarios {
 }
 import sim
 import ./model { Row }
-import ./samples { Gap, Tray }
+import ./samples { Code, Excess, Interval, PlantLimit, Taken, Tray, rows_of }
 
 const monday = """
   time,segment,temperature,limit
@@ -506,18 +506,7 @@ fn check_against_model(runs: [List<List<Row>>]) {
   })
 }
 
-table Limit | hundredths: Int {
-  whole     | 7000
-  between   | 7030
-  frozen    | -1000
-  thawing   | -30
-  furnace   | 300_150
-}
-
-// How far a reading is above its limit, in hundredths of a degree.
-type Excess = Int where -8 <= it <= 8
-
-type Step = row(Tray, Gap, Limit, Excess) | repeat(Excess) | next_file | next_run
+type Step = row(Tray, Interval, PlantLimit, Excess) | repeat(Excess) | next_file | next_run
 
 test "the report and the dump match a plain model, however the rows are split up" (
   steps: List<Step>,
@@ -527,9 +516,9 @@ test "the report and the dump match a plain model, however the rows are split up
   for step in steps {
     edit files = runs[runs.size - 1]
     match step {
-      :row(tray, gap, limit, excess) => {
+      :row(tray, interval, limit, excess) => {
         row = Row {
-          seconds: row.seconds + gap.seconds,
+          seconds: row.seconds + interval.seconds,
           name: tray.name,
           measured: limit.hundredths + excess,
           limit: limit.hundredths,
@@ -888,46 +877,8 @@ fn survey_against_model(rows: [Row], options: model.Options) -> Text {
   outcome.stdout
 }
 
-// These are all small, so that readings, periods and options often meet to the second.
-table Wait | seconds: Int {
-  minute   | 60
-  second   | 1
-  short    | 59
-  long     | 120
-}
-
+// These are small, so that readings, periods and options often meet to the second.
 type Minutes = Int where 0 <= it <= 3
-
-// What a sensor may send in place of a temperature.
-table Code   | hundredths: Int {
-  usual      | -99_900
-  just_below | -46_001
-  warmest    | -46_000
-  just_above | -45_999
-}
-
-// A segment's reading, which is taken `wait` after its last, and keeps its limit unless it has one.
-data Taken { tray: Tray, wait: Wait, excess: Excess, limit: Limit?, code: Code? }
-
-fn rows_of(readings: [Taken]) -> List<Row> {
-  var rows = List<Row>()
-  for Taken { tray, wait, excess, limit, code } in readings {
-    last = rows.last_where(row => row.name == tray.name)
-    hundredths = limit?.hundredths else last?.limit else 7030
-    seconds = (last?.seconds else 0) + wait.seconds
-
-    // A code only takes the place of a cool reading, so there are just as many excursions.
-    measured = if code is some(sent) and excess <= 0 {
-      sent.hundredths
-    } else {
-      hundredths + excess
-    }
-
-    rows.push(Row { seconds, name: tray.name, measured, limit: hundredths })
-  }
-
-  rows
-}
 
 // A time at one of the rows, or near it.
 data Instant { row: u8, offset: Offset }

@@ -29,7 +29,7 @@ test "a run that repeats the end of the log adds only what follows" (
   fresh: List<Sample>,
 ) {
   var log = log_of(first + repeated)
-  run = log_of(repeated + fresh, start: first.sum(sample => sample.gap.seconds))
+  run = log_of(repeated + fresh, start: first.sum(sample => sample.interval.seconds))
   trimmed = without_old(run, log)
   expect trimmed.record_count() == fresh.size
   log.append(trimmed)
