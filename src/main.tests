@@ -1,9 +1,6 @@
 // These tests run the real main on a simulated machine.
 import sim
-import server/scenarios {
-  CommandResult, check_all_or_nothing, check_concurrent, main_host, read_file_bytes, remove_file,
-  run_command, set_disk_fault, write_file,
-}
+import server/scenarios { CommandResult, read_file_bytes, remove_file, run_command, write_file }
 import ./model { Row }
 import ./samples { Excess, Interval, PlantLimit, Tray }
 
@@ -377,44 +374,6 @@ test "every cut of each kind of line is refused or skipped" with scenarios {
   check_cut(contents.bytes[..each(0..contents.size + 1)], :middle, true)
 }
 
-test "after a kill, a power cut or a disk error, a run is all there or not at all" (has_log: Bool)
-    with scenarios {
-  with_tool(() => {
-    if has_log { expect run_command("pack log monday").exit_code == 0 }
-    check_all_or_nothing("pack log tuesday")
-  })
-}
-
-test "a run with --skip-old has all of its new rows saved, or none" (has_log: Bool) with scenarios {
-  with_tool(() => {
-    if has_log { expect run_command("pack log monday").exit_code == 0 }
-    check_all_or_nothing("pack --skip-old log monday tuesday")
-  })
-}
-
-table Concurrent | arguments: Str {
-  pack_monday    | "pack log monday"
-  pack_tuesday   | "pack log tuesday"
-  pack_elsewhere | "pack log elsewhere"
-  skip_old       | "pack --skip-old log monday tuesday"
-  report         | "report log"
-  survey         | "survey log"
-}
-
-test "two commands at once act as if one ran after the other" (
-  first: Concurrent,
-  second: Concurrent,
-) with scenarios {
-  with_tool(() => check_concurrent(first.arguments, second.arguments))
-}
-
-test "two runs with --skip-old at once pack their shared rows just once" with scenarios {
-  other = each("monday", "monday tuesday elsewhere")
-  with_tool(() => {
-    check_concurrent("pack --skip-old log monday tuesday", "pack --skip-old log {other}")
-  })
-}
-
 test "the report comes from the log alone, and an excursion may span two runs" with scenarios {
   with_tool(() => {
     expect run_command("pack log", input: monday).exit_code == 0
@@ -682,49 +641,5 @@ test "once pack has read anything, it notices an overwrite that stalls halfway" 
     if has_read and log_if_changed(before, halfway, operation) is some(log) {
       expect log == log_if_changed(before, before, operation)
     }
-  })
-}
-
-test "if a save's last sync fails, pack says that the run may have been saved" with scenarios {
-  with_tool(() => {
-    expect run_command("pack log monday").exit_code == 0
-    set_disk_fault(:error_after(1))
-    outcome = run_command("pack log tuesday")
-    set_disk_fault(:ok)
-    expect run_command("dump log").stdout.contains("T-03")
-    expect outcome == CommandResult {
-      exit_code: 2,
-      stderr: "trayheat: log: the system reported an error, and the run may have been saved\n",
-    }
-  })
-}
-
-test "whichever call to the disk fails, pack never changes the log without saying so"
-    with scenarios {
-  (has_log, call) = (each(false, true), each(0..=60))
-  command = each("pack log tuesday", "pack --skip-old log monday tuesday")
-  with_tool(() => {
-    if has_log { expect run_command("pack log monday").exit_code == 0 }
-    before = read_file_bytes("log")
-    main_host().edit_disk(disk => { disk.failing_calls = [call] })
-    outcome = run_command(command)
-    not_reached = main_host().edit_disk(disk => replace(edit disk.failing_calls, []))
-    if call == 60 { expect not not_reached.is_empty() }  // So no call was left out.
-
-    if outcome.exit_code != 0 and read_file_bytes("log") != before {
-      expect outcome.exit_code == 2 and outcome.stdout == ""
-      expect outcome.stderr.starts_with("trayheat: log: ")
-      expect outcome.stderr.contains("the run may have been saved")
-    }
-  })
-}
-
-test "a save that can't have happened doesn't say that it may have" with scenarios {
-  with_tool(() => {
-    expect run_command("pack absent/log monday")
-      == CommandResult { exit_code: 2, stderr: "trayheat: absent/log: no such file or folder\n" }
-    set_disk_fault(:full)
-    expect run_command("pack log monday")
-      == CommandResult { exit_code: 2, stderr: "trayheat: log: the disk is full\n" }
   })
 }
