@@ -7,12 +7,13 @@ import system
 import ./heat_log { HeatLog, Overlap }
 import ./log_format
 import ./meaning
+import ./messages
 import ./period
 import ./report
-import ./rows
+import ./rows { BadLine }
 import ./survey
 import ./timestamp { Seconds }
-import ./trimming { Loss }
+import ./trimming { HiddenExcursion, Loss }
 
 // Packs cable tray temperatures into a log, and reports the segments to derate.
 data Options { command: Command }
@@ -28,6 +29,12 @@ type Command =
   | dump(log: cli.File)
 
 Options is cli.Cli { command as "COMMAND" }
+
+fn Command.log_file(self) -> cli.File {
+  match self {
+    :pack(log, _, _) | :report(log) | :survey(log, _) | :dump(log) => log
+  }
+}
 
 data PackOptions {
   skip_old: Bool,  // skip the rows that aren't later than their segment's last in the log
@@ -62,8 +69,8 @@ Time is FromText {
   fn read(text: Str) -> Time? { Time { seconds: try timestamp.parse(text) } }
 }
 
-// The readings or the log can't be used as they are.
-type Refused { message: Text }
+// A survey's period is wholly before or after the log's readings, or the log has none.
+type EmptyPeriod {}
 
 // The save failed, but perhaps only after the new file had taken the log's place.
 type SaveInDoubt { cause: io.Error }
@@ -100,14 +107,10 @@ fn pack(log_file: cli.File, files: [cli.FileOrDash], options: PackOptions) {
   }
 
   Saved { added, total, losses } = save(log_file, run, options.skip_old)
-  for loss in losses { warn("{log_file}: {describe_loss(loss)}") }
+  for loss in losses { warn("{log_file}: {messages.for_loss(loss)}") }
 
-  var summary = "packed {added.with_noun("reading", "readings")}"
-  if options.skip_old {
-    summary.add(", skipped {(run.record_count() - added).with_commas()}")
-  }
-
-  io.write_stdout("{summary}, and the log has {total.with_commas()}\n") catch cause {
+  skipped = if options.skip_old { run.record_count() - added } else { none }
+  io.write_stdout(messages.summary(added, skipped, total)) catch cause {
     fail SummaryLost { cause }
   }
 }
@@ -151,21 +154,10 @@ fn save(log_file: cli.File, run: HeatLog, skips_old: Bool) -> Saved {
       }
     }
 
-    var log = if contents is some(bytes) { decode(log_file, bytes) } else { HeatLog.new() }
+    var log = if contents is some(bytes) { log_format.decode(bytes) } else { HeatLog.new() }
     count_before = log.record_count()
     losses = if skips_old { trimming.losses(run, log) } else { List<Loss>() }
-    {
-      if skips_old { trimming.append_new(edit log, run) } else { log.append(run) }
-    } catch problem {
-      reason = match problem {
-        Overlap(overlap) => describe(overlap)
-        trimming.HiddenExcursion(hidden) =>
-          "{describe(hidden.overlap)}, and skipping it would hide an excursion"
-      }
-
-      fail Refused { message: "{log_file}: {reason}" }
-    }
-
+    if skips_old { trimming.append_new(edit log, run) } else { log.append(run) }
     total = log.record_count()
     saved = Saved { added: total - count_before, total, losses }
     log_format.encode(log)
@@ -203,10 +195,10 @@ fn read_input(edit run: HeatLog, path: Path?) -> Lines {
   // after that, its start would pass for a file that was added to. So both ends are read first.
   head = fingerprint(file, 0, sample_size)
   tail = fingerprint(file, max(stat.size - sample_size, 0), sample_size)
-  lines = read_rows(edit run, file.reader(), edit seen) catch Refused(refused) {
+  lines = read_rows(edit run, file.reader(), edit seen) catch BadLine(bad) {
     // A mix of two exports may have a bad row that's in neither.
     check_not_overwritten(file, [head, tail, seen])
-    fail refused
+    fail bad
   }
 
   check_not_overwritten(file, [head, tail, seen])
@@ -256,13 +248,13 @@ fn read_rows(edit run: HeatLog, take input: io.Reader, edit seen: Fingerprint) -
     line = input.buffered()[..size]
     note(edit lines, line)
     line_number += 1
-    rows.add_raw_line(edit run, line) catch problem {
-      reason = match problem {
-        rows.BadRow(bad) => "{bad.message}"
-        Overlap(overlap) => describe(overlap)
+    rows.add_raw_line(edit run, line) catch failure {
+      problem: rows.LineProblem = match failure {
+        rows.BadRow(bad) => :bad_row(bad)
+        Overlap(overlap) => :overlap(overlap)
       }
 
-      fail Refused { message: "{input.name}: line {line_number}: {reason}" }
+      fail BadLine { source: input.name, number: line_number, problem }
     }
 
     input.skip(size)
@@ -337,29 +329,12 @@ fn print_survey(log_file: cli.File, options: SurveyOptions) {
   claim never uses Console except [io.write_stdout]
 
   log = load(log_file)
-  chosen = period.choose(log, options.from?.seconds, options.to?.seconds)
-    else fail Refused { message: "{log_file}: no readings in that period" }
+  chosen = period.choose(log, options.from?.seconds, options.to?.seconds) else fail EmptyPeriod {}
   tolerance = survey.Tolerance { join_seconds: 60 * options.join, gap_seconds: 60 * options.gap }
   io.write_stdout(survey.text(log, chosen, tolerance))
 }
 
-fn load(log_file: cli.File) -> HeatLog { decode(log_file, io.read(log_file.path())) }
-
-fn decode(log_file: cli.File, bytes: [u8]) -> HeatLog {
-  log_format.decode(bytes) catch problem {
-    fail Refused { message: "{log_file}: {problem.message}" }
-  }
-}
-
-fn describe(overlap: Overlap) -> Text {
-  (time, last_time) = (timestamp.text(overlap.cause.time), timestamp.text(overlap.cause.last_time))
-  "segment {overlap.name}: the reading at {time} isn't later than the one at {last_time}"
-}
-
-fn describe_loss(loss: Loss) -> Text {
-  (count, last_time) = (loss.count.with_noun("row", "rows"), timestamp.text(loss.last_time))
-  "segment {loss.name}: skipped {count} that the log doesn't have, before its reading at {last_time}"
-}
+fn load(log_file: cli.File) -> HeatLog { log_format.decode(io.read(log_file.path())) }
 
 fn dispatch(command: Command) {
   // Console can't tell its caller that output was lost, so the user would get a panic's exit code.
@@ -386,12 +361,16 @@ fn complain(exit_code: u8, message: Str) -> u8 {
 fn main() -> u8 {
   options = cli.read<Options>("trayheat") catch e { return cli.report(e) }
   dispatch(options.command) catch failure {
+    log_file = options.command.log_file()
     return match failure {
-      Refused(refused) => complain(1, refused.message)
+      BadLine(line) => complain(1, messages.for_bad_line(line))
+      log_format.Unreadable(problem) => complain(1, "{log_file}: {problem.message}")
+      Overlap(overlap) => complain(1, "{log_file}: {messages.for_overlap(overlap)}")
+      HiddenExcursion(hidden) => complain(1, "{log_file}: {messages.for_hidden_excursion(hidden)}")
+      EmptyPeriod(_) => complain(1, "{log_file}: {messages.for_empty_period}")
       io.Error(e) => complain(2, e.unquoted())
-      SaveInDoubt(doubt) => complain(2, "{doubt.cause.unquoted()}, and the run may have been saved")
-      SummaryLost(lost) =>
-        complain(2, "the run was saved, but its summary was lost: {lost.cause.unquoted()}")
+      SaveInDoubt(doubt) => complain(2, messages.for_save_in_doubt(doubt.cause))
+      SummaryLost(lost) => complain(2, messages.for_lost_summary(lost.cause))
     }
   }
 

@@ -20,6 +20,11 @@ pub table BadRow  | message: Str {
   bad_limit       | "the limit must be a decimal number from -65504 to 65504"
 }
 
+// Which line of which input was refused, and why. Lines are numbered from 1.
+pub data BadLine { source: Text, number: Int, problem: LineProblem }
+
+pub type LineProblem = bad_row(BadRow) | overlap(Overlap)
+
 // Takes a line as the input has it, with its LF or CR LF. Only that shows that the line is whole.
 pub fn add_raw_line(edit log: HeatLog, raw: [u8]) fails BadRow | Overlap {
   // Nothing is packed from a line with no ending, and it's refused unless it would be skipped.
