@@ -156,8 +156,8 @@ fn save(log_file: cli.File, run: HeatLog, skips_old: Bool) -> Saved {
 
     var log = if contents is some(bytes) { log_format.decode(bytes) } else { HeatLog.new() }
     count_before = log.record_count()
-    losses = if skips_old { trimming.losses(run, log) } else { List<Loss>() }
-    if skips_old { trimming.append_new(edit log, run) } else { log.append(run) }
+    var losses = List<Loss>()
+    if skips_old { losses = trimming.append_new(edit log, run) } else { log.append(run) }
     total = log.record_count()
     saved = Saved { added: total - count_before, total, losses }
     log_format.encode(log)

@@ -13,18 +13,29 @@ pub data HiddenExcursion { overlap: Overlap }
 // that of its last reading in the log.
 pub data Loss { name: Text, count: Size, last_time: Seconds }
 
-// Returns what skipping the run's old readings would lose, in the order of the segments' names.
-pub fn losses(run: HeatLog, log: HeatLog) -> List<Loss> {
-  // Each segment that would lose readings is there, with their count, and no other segment is.
-  claim every name, _ in run.segments {
-    if missed_count(run, log, name) > 0 {
-      any loss in result { loss.name == name }
-    }
-  }
+// Adds the run's readings to the log, apart from the old ones, and returns what that lost.
+pub fn append_new(edit log: HeatLog, run: HeatLog) -> List<Loss> {
+  claim if succeeds { is_after_skipping(log, old log, run) }
 
-  claim every loss in result {
-    loss.count > 0 and loss.count == missed_count(run, log, loss.name)
-  }
+  // Losses are counted against the log as it was, since appending moves each segment's last time.
+  claim if succeeds { are_losses(result, run, old log) }
+
+  // No excursion is lost with the readings that are skipped, or looks any cooler.
+  claim if succeeds { shows_excursions(log, run) }
+
+  // An overlap is refused only if the log would look cooler than an old reading over its limit.
+  claim succeeds == every name: Text { hides_nothing(run.history(name), (old log).history(name)) }
+
+  spec before = log
+  lost = losses(run, log)
+  log.append(without_old(run, log))
+  proof no_excursion_is_lost(log, before, run)
+  lost
+}
+
+// Returns what skipping the run's old readings would lose, in the order of the segments' names.
+fn losses(run: HeatLog, log: HeatLog) -> List<Loss> {
+  claim are_losses(result, run, log)
 
   var all = List<Loss>()
   for name, tray in run.segments {
@@ -38,24 +49,21 @@ pub fn losses(run: HeatLog, log: HeatLog) -> List<Loss> {
   all
 }
 
+// Whether each segment that would lose readings is there, with their count, and no other is.
+spec fn are_losses(found: [Loss], run: HeatLog, log: HeatLog) -> Bool {
+  (every name, _ in run.segments {
+    if missed_count(run, log, name) > 0 {
+      any loss in found { loss.name == name }
+    }
+  })
+    and every loss in found {
+      loss.count > 0 and loss.count == missed_count(run, log, loss.name)
+    }
+}
+
 spec fn missed_count(run: HeatLog, log: HeatLog, name: Text) -> Int {
   kept = log.segments.get(name) else return 0
   run.history(name).count(reading => kept.misses(reading.time))
-}
-
-// Adds the run's readings to the log, apart from the old ones.
-pub fn append_new(edit log: HeatLog, run: HeatLog) {
-  claim if succeeds { is_after_skipping(log, old log, run) }
-
-  // No excursion is lost with the readings that are skipped, or looks any cooler.
-  claim if succeeds { shows_excursions(log, run) }
-
-  // An overlap is refused only if the log would look cooler than an old reading over its limit.
-  claim succeeds == every name: Text { hides_nothing(run.history(name), (old log).history(name)) }
-
-  spec before = log
-  log.append(without_old(run, log))
-  proof no_excursion_is_lost(log, before, run)
 }
 
 // Returns the run without its old readings, which are those that aren't later than the last that
