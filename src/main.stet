@@ -1,5 +1,4 @@
 // trayheat packs cable tray temperatures into a log, and reports the segments that ran too hot.
-// This is the only module that reads or writes anything.
 import cli
 import crc
 import io
@@ -11,9 +10,10 @@ import ./messages
 import ./period
 import ./report
 import ./rows { BadLine }
+import ./storage { SaveInDoubt, Saved }
 import ./survey
 import ./timestamp { Seconds }
-import ./trimming { HiddenExcursion, Loss }
+import ./trimming { HiddenExcursion }
 
 // Packs cable tray temperatures into a log, and reports the segments to derate.
 data Options { command: Command }
@@ -72,20 +72,17 @@ Time is FromText {
 // A survey's period is wholly before or after the log's readings, or the log has none.
 type EmptyPeriod {}
 
-// The save failed, but perhaps only after the new file had taken the log's place.
-type SaveInDoubt { cause: io.Error }
-
 // The run is in the log, but the line that says so couldn't be printed.
 type SummaryLost { cause: io.Error }
 
 // No other code can change a file.
-claim never uses files except [files.read, save]
+claim never uses files except [files.read, storage.save]
 
 // All of the input is read before the log is touched, so a bad row changes nothing, and a slow pipe
 // doesn't hold up other runs.
 fn pack(log_file: cli.File, files: [cli.FileOrDash], options: PackOptions) {
   // The log is only saved once every file has been opened and its rows have been read.
-  claim before save(_, _, _) {
+  claim before storage.save(_, _, _) {
     read_input.calls.size == max(files.size, 1)
       and read_input never failed
       and every file in files {
@@ -94,9 +91,12 @@ fn pack(log_file: cli.File, files: [cli.FileOrDash], options: PackOptions) {
   }
 
   // The run has the row on every line that was read, and no line was bad or cut short.
-  claim before save(saved_to, saved, _) { saved_to == log_file and has_lines_read(saved) }
-  claim before save(_, _, skips_old) { skips_old == options.skip_old }
-  claim if succeeds { save returned _ }
+  claim before storage.save(saved_to, saved, _) {
+    saved_to == log_file.path() and has_lines_read(saved)
+  }
+
+  claim before storage.save(_, _, skips_old) { skips_old == options.skip_old }
+  claim if succeeds { storage.save returned _ }
 
   var run = HeatLog.new()
   if files.is_empty() { _ = read_input(edit run, none) }
@@ -106,68 +106,13 @@ fn pack(log_file: cli.File, files: [cli.FileOrDash], options: PackOptions) {
     _ = read_input(edit run, file.path())
   }
 
-  Saved { added, total, losses } = save(log_file, run, options.skip_old)
+  Saved { added, total, losses } = storage.save(log_file.path(), run, options.skip_old)
   for loss in losses { warn("{log_file}: {messages.for_loss(loss)}") }
 
   skipped = if options.skip_old { run.record_count() - added } else { none }
   io.write_stdout(messages.summary(added, skipped, total)) catch cause {
     fail SummaryLost { cause }
   }
-}
-
-// How many readings a run added, how many the log has now, and what was lost by skipping old ones.
-data Saved { added: Int, total: Size, losses: List<Loss> = [] }
-
-// Adds the run to the log's file. The file is replaced in one step, so its header and its records
-// can never disagree. Old rows are picked out in that step too, since another run may be adding
-// more.
-fn save(log_file: cli.File, run: HeatLog, skips_old: Bool) -> Saved {
-  claim if succeeds {
-    any io.update(path, _, _, _) returned _ { path == log_file.path() }
-  }
-
-  // It's one update, so there's no moment at which only part of the run is saved.
-  claim io.update.calls.size <= 1
-  claim never uses files except [io.update]
-
-  var saved: Saved? = none
-  io.update(log_file.path(), contents => {
-    // A damaged file is never replaced.
-    claim if succeeds and contents is some(bytes) { log_format.is_sealed(bytes) }
-
-    // The new file holds all that the old one did, and then the whole run. If old readings are
-    // skipped, it has all the others, and still shows each time that the run was over a limit.
-    claim if succeeds {
-      any now: HeatLog {
-        log_format.is_file_of(result, now) and match contents {
-          none => every name: Text { now.history(name) == run.history(name) }
-          some(bytes) => every had: HeatLog {
-            if log_format.is_file_of(bytes, had) {
-              if skips_old {
-                trimming.is_after_skipping(now, had, run) and trimming.shows_excursions(now, run)
-              } else {
-                now.is_after_appending(had, run)
-              }
-            }
-          }
-        }
-      }
-    }
-
-    var log = if contents is some(bytes) { log_format.decode(bytes) } else { HeatLog.new() }
-    count_before = log.record_count()
-    var losses = List<Loss>()
-    if skips_old { losses = trimming.append_new(edit log, run) } else { log.append(run) }
-    total = log.record_count()
-    saved = Saved { added: total - count_before, total, losses }
-    log_format.encode(log)
-  }) catch io.Error(cause) {
-    // A save that fails for any reason but `other` has changed nothing.
-    if saved is not none and cause.reason is :other { fail SaveInDoubt { cause } }
-    fail cause
-  }
-
-  saved else panic("an update that succeeds has called its function")
 }
 
 // The lines that an input had, with their endings. They're only for claims, and take no memory.
@@ -306,7 +251,7 @@ fn print_report(log_file: cli.File) {
   claim before io.write_stdout(_) { last io.read returned file and log_format.is_sealed(file) }
   claim never uses Console except [io.write_stdout]
 
-  io.write_stdout(report.text(load(log_file)))
+  io.write_stdout(report.text(storage.load(log_file.path())))
 }
 
 fn print_survey(log_file: cli.File, options: SurveyOptions) {
@@ -328,13 +273,11 @@ fn print_survey(log_file: cli.File, options: SurveyOptions) {
   claim before io.write_stdout(_) { last io.read returned file and log_format.is_sealed(file) }
   claim never uses Console except [io.write_stdout]
 
-  log = load(log_file)
+  log = storage.load(log_file.path())
   chosen = period.choose(log, options.from?.seconds, options.to?.seconds) else fail EmptyPeriod {}
   tolerance = survey.Tolerance { join_seconds: 60 * options.join, gap_seconds: 60 * options.gap }
   io.write_stdout(survey.text(log, chosen, tolerance))
 }
-
-fn load(log_file: cli.File) -> HeatLog { log_format.decode(io.read(log_file.path())) }
 
 fn dispatch(command: Command) {
   // Console can't tell its caller that output was lost, so the user would get a panic's exit code.
@@ -345,7 +288,7 @@ fn dispatch(command: Command) {
     :report(log_file) => print_report(log_file)
     :survey(log_file, options) => print_survey(log_file, options)
     :dump(log_file) => {
-      log = load(log_file)
+      log = storage.load(log_file.path())
       io.with_stdout(add => rows.write(log, add))
     }
   }
