@@ -10,7 +10,7 @@ pub data SaveInDoubt { cause: io.Error }
 pub fn load(path: Path) -> HeatLog { log_format.decode(io.read(path)) }
 
 // How many readings a run added, how many the log has now, and what was lost by skipping old ones.
-pub data Saved { added: Int, total: Size, losses: List<Loss> = [] }
+pub data Saved { added: Int, total: Size, losses: List<Loss> }
 
 // Adds the run to the log's file. The file is replaced in one step, so its header and its records
 // can never disagree. Old rows are picked out in that step too, since another run may be adding
@@ -25,6 +25,7 @@ pub fn save(path: Path, run: HeatLog, skips_old: Bool) -> Saved {
   claim never uses files except [io.update]
 
   var saved: Saved? = none
+  var may_have_written = false  // The update writes nothing until its function has returned.
   io.update(path, contents => {
     // A damaged file is never replaced.
     claim if succeeds and contents is some(bytes) { log_format.is_sealed(bytes) }
@@ -49,17 +50,22 @@ pub fn save(path: Path, run: HeatLog, skips_old: Bool) -> Saved {
     }
 
     var log = if contents is some(bytes) { log_format.decode(bytes) } else { HeatLog.new() }
-    count_before = log.record_count()
-    var losses = List<Loss>()
-    if skips_old { losses = trimming.append_new(edit log, run) } else { log.append(run) }
-    total = log.record_count()
-    saved = Saved { added: total - count_before, total, losses }
+    saved = add_run(edit log, run, skips_old)
+    may_have_written = true
     log_format.encode(log)
   }) catch io.Error(cause) {
     // A save that fails for any reason but `other` has changed nothing.
-    if saved is not none and cause.reason is :other { fail SaveInDoubt { cause } }
+    if may_have_written and cause.reason is :other { fail SaveInDoubt { cause } }
     fail cause
   }
 
   saved else panic("an update that succeeds has called its function")
+}
+
+fn add_run(edit log: HeatLog, run: HeatLog, skips_old: Bool) -> Saved {
+  count_before = log.record_count()
+  var losses = List<Loss>()
+  if skips_old { losses = trimming.append_new(edit log, run) } else { log.append(run) }
+  total = log.record_count()
+  Saved { added: total - count_before, total, losses }
 }
