@@ -239,16 +239,12 @@ fn print_report(log_file: cli.File) {
   // What's printed is the whole report, and that's of the log that the file holds.
   claim if succeeds {
     any report.text(log) returned page {
-      io.printed() == page and any io.read(path, _) returned file {
-        path == log_file.path() and every written: HeatLog {
-          if log_format.is_file_of(file, written) { log.entries() == written.entries() }
-        }
-      }
+      io.printed() == page and storage.was_loaded(log, log_file.path())
     }
   }
 
   // Nothing is printed for a damaged file.
-  claim before io.write_stdout(_) { last io.read returned file and log_format.is_sealed(file) }
+  claim before io.write_stdout(_) { storage.last_read_was_sealed() }
   claim never uses Console except [io.write_stdout]
 
   io.write_stdout(report.text(storage.load(log_file.path())))
@@ -261,16 +257,12 @@ fn print_survey(log_file: cli.File, options: SurveyOptions) {
       io.printed() == page
         and period.choose(log, options.from?.seconds, options.to?.seconds) == chosen
         and tolerance.gap_seconds == 60 * options.gap
-        and any io.read(path, _) returned file {
-          path == log_file.path() and every written: HeatLog {
-            if log_format.is_file_of(file, written) { log.entries() == written.entries() }
-          }
-        }
+        and storage.was_loaded(log, log_file.path())
     }
   }
 
   // Nothing is printed for a damaged file.
-  claim before io.write_stdout(_) { last io.read returned file and log_format.is_sealed(file) }
+  claim before io.write_stdout(_) { storage.last_read_was_sealed() }
   claim never uses Console except [io.write_stdout]
 
   log = storage.load(log_file.path())

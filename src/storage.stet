@@ -9,6 +9,20 @@ pub data SaveInDoubt { cause: io.Error }
 
 pub fn load(path: Path) -> HeatLog { log_format.decode(io.read(path)) }
 
+// Whether the file at this path has been read, and this is the log that it held.
+pub spec fn was_loaded(log: HeatLog, path: Path) -> Bool {
+  any io.read(source, _) returned file {
+    source == path and every written: HeatLog {
+      if log_format.is_file_of(file, written) { log.entries() == written.entries() }
+    }
+  }
+}
+
+// Whether the file that was read last has a true signature, version and checksum.
+pub spec fn last_read_was_sealed() -> Bool {
+  last io.read returned file and log_format.is_sealed(file)
+}
+
 // How many readings a run added, how many the log has now, and what was lost by skipping old ones.
 pub data Saved { added: Int, total: Size, losses: List<Loss> }
 
