@@ -19,9 +19,7 @@ pub data Excursion {
 }
 
 pub fn find(readings: [Reading]) -> List<Excursion> {
-  proved require every j in 0..readings.size {
-    every i in 0..j { readings[i].time < readings[j].time }
-  }
+  proved require segment.times_increase(readings)
 
   // A segment is flagged just when one of its packed readings is over its limit.
   claim result.is_empty() == every reading in readings { not is_over(reading) }

@@ -13,9 +13,7 @@ pub data Gap { start: Seconds, end: Seconds }
 
 // Returns the gaps that last more than `allowed` seconds, in order.
 pub fn find(readings: [Reading], period: Period, allowed: Size) -> List<Gap> {
-  proved require every j in 0..readings.size {
-    every i in 0..j { readings[i].time < readings[j].time }
-  }
+  proved require segment.times_increase(readings)
 
   claim account_for(result, readings, period, allowed)
 

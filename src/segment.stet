@@ -11,6 +11,13 @@ pub type Span = Int where 1 <= it <= timestamp.latest - origin
 
 pub data Reading { time: Seconds, packed: Packed, limit: Temperature }
 
+// Whether each reading is later than all those before it.
+pub spec fn times_increase(readings: [Reading]) -> Bool {
+  every j in 0..readings.size {
+    every i in 0..j { readings[i].time < readings[j].time }
+  }
+}
+
 // `count` readings under one limit, each taken `gap` seconds after the reading before it. A logger
 // that keeps its pace needs only one run for all of its readings after the first.
 pub data Run { gap: Span, count: Span, limit: Temperature }
@@ -35,10 +42,7 @@ pub spec fn Segment.history(self) -> [Reading] {
       and reading.packed == @packed[i]
   }
 
-  // Timestamps strictly increase.
-  claim every j in 0..result.size {
-    every i in 0..j { result[i].time < result[j].time }
-  }
+  claim times_increase(result)
 
   range_list(0, @packed.size)
     .map(i => Reading { time: times_of(@runs)[i], packed: @packed[i], limit: limits_of(@runs)[i] })
@@ -129,9 +133,7 @@ pub spec fn all_before(earlier: [Reading], later: [Reading]) -> Bool {
 
 pub fn Segment.readings(self) -> List<Reading> {
   claim result == @history()
-
-  // Timestamps strictly increase.
-  claim every i in 1..result.size { result[i - 1].time < result[i].time }
+  claim times_increase(result)
 
   var readings = List<Reading>(), time = origin
   readings.reserve(@packed.size)
@@ -144,7 +146,6 @@ pub fn Segment.readings(self) -> List<Reading> {
     }
 
     invariant every i, reading in readings { reading.packed == @packed[i] and reading.time <= time }
-    invariant every i in 1..readings.size { readings[i - 1].time < readings[i].time }
 
     spec with_run = @runs[..at + 1]
     prove with_run[..at] == done
@@ -158,8 +159,6 @@ pub fn Segment.readings(self) -> List<Reading> {
       invariant every i, reading in readings {
         reading.packed == @packed[i] and reading.time <= time
       }
-
-      invariant every i in 1..readings.size { readings[i - 1].time < readings[i].time }
 
       time += run.gap
       readings.push(Reading { time, packed: @packed[readings.size], limit: run.limit })

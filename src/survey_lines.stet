@@ -20,9 +20,7 @@ pub data Line {
 
 // Excursions are joined if they're at most `join` seconds apart.
 pub fn find(readings: [Reading], period: Period, join: Size) -> List<Line> {
-  proved require every j in 0..readings.size {
-    every i in 0..j { readings[i].time < readings[j].time }
-  }
+  proved require segment.times_increase(readings)
 
   // No reading that's over its limit in the period is left out.
   claim every reading in readings {

@@ -46,7 +46,7 @@ pub spec fn is_all_in(found: [Excursion], readings: [Reading]) -> Bool {
 // If the periods between these times cover the readings, their shares add up to the whole.
 pub proof fn periods_add_up(readings: [Reading], times: [Int]) {
   require times.size > 0, every i in 1..times.size { times[i - 1] <= times[i] }
-  require every i in 1..readings.size { readings[i - 1].time < readings[i].time }
+  require segment.times_increase(readings)
   require every reading in readings { times[0] <= reading.time <= times[times.size - 1] }
   claim range_list(1, times.size).sum(i => between(readings, times[i - 1], times[i]))
     == in_all(readings)
@@ -70,7 +70,7 @@ proof fn two_add_up(readings: [Reading], start: Int, middle: Int, end: Int) {
 }
 
 proof fn one_has_all(readings: [Reading], start: Int, end: Int) {
-  require every i in 1..readings.size { readings[i - 1].time < readings[i].time }
+  require segment.times_increase(readings)
   require every reading in readings { start <= reading.time <= end }
   claim between(readings, start, end) == in_all(readings)
 }

@@ -141,7 +141,7 @@ fn first_hidden(readings: [Reading], kept: Segment) -> Reading? {
 // Whether the latest of `history` at or before the reading is at least as hot, and has a limit
 // that's no higher.
 fn is_covered(reading: Reading, history: [Reading]) -> Bool {
-  proved require are_in_order(history)
+  proved require segment.times_increase(history)
   claim if excursions.is_over(reading) { result == is_shown(reading, history) }
 
   taken = history.partition_point(each => each.time <= reading.time)
@@ -150,12 +150,6 @@ fn is_covered(reading: Reading, history: [Reading]) -> Bool {
 }
 
 fn is_over(reading: Reading) -> Bool { packing.decode(reading.packed) > reading.limit }
-
-spec fn are_in_order(readings: [Reading]) -> Bool {
-  every j in 0..readings.size {
-    every i in 0..j { readings[i].time < readings[j].time }
-  }
-}
 
 spec fn is_new(reading: Reading, had: [Reading]) -> Bool {
   every earlier in had { earlier.time < reading.time }
@@ -211,7 +205,7 @@ proof fn no_excursion_is_lost(now: HeatLog, before: HeatLog, run: HeatLog) {
 // The log has a logger's readings up to `packed`, and its next export starts among those. That's
 // never refused, and leaves the log with each reading just once.
 pub proof fn exports_join_up(logged: [Reading], start: Int, packed: Int) {
-  require are_in_order(logged), 0 <= start <= packed <= logged.size
+  require segment.times_increase(logged), 0 <= start <= packed <= logged.size
   claim hides_nothing(logged[start..], logged[..packed])
   claim logged[..packed] + new_in(logged[start..], logged[..packed]) == logged
 }
