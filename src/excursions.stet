@@ -47,13 +47,13 @@ pub fn find(readings: [Reading]) -> List<Excursion> {
     invariant time_over.is_all_in(found, readings[..at])
 
     Reading { time, limit, .. } = reading
-    value = packing.decode(reading.packed)
+    (value, is_hot) = (packing.decode(reading.packed), reading.is_over_limit())
     if found.last() is some(last) and last.ending is :ongoing {
       edit open = found[found.size - 1]
       open.end = time
       if limit != open.limit {
         open.ending = :limit_changed
-      } else if value <= limit {
+      } else if not is_hot {
         open.ending = :cooled
       } else {
         open.peak = max(open.peak, value)
@@ -63,7 +63,7 @@ pub fn find(readings: [Reading]) -> List<Excursion> {
     }
 
     spec owners = owners + [found.size]
-    if value > limit {
+    if is_hot {
       found.push(Excursion { start: time, end: time, limit, peak: value, ending: :ongoing })
     }
   }

@@ -11,6 +11,16 @@ pub type Span = Int where 1 <= it <= timestamp.latest - origin
 
 pub data Reading { time: Seconds, packed: Packed, limit: Temperature }
 
+pub fn Reading.is_over_limit(self) -> Bool { packing.decode(@packed) > @limit }
+
+// A reading stands from its time until the next one's. Returns the position of the latest reading
+// at or before that time, or none if they're all later.
+pub fn find_standing(readings: [Reading], time: Seconds) -> Size? {
+  proved require times_increase(readings)
+
+  Size.of(readings.partition_point(reading => reading.time <= time) - 1)
+}
+
 // Whether each reading is later than all those before it.
 pub spec fn times_increase(readings: [Reading]) -> Bool {
   every j in 0..readings.size {

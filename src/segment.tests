@@ -2,6 +2,12 @@ fn reading_at(time: Seconds, limit: Temperature = 0) -> Reading {
   Reading { time, packed: packing.round_up(time % 1000), limit }
 }
 
+test "a reading stands from its time until the next one's" {
+  readings = [reading_at(10), reading_at(20)]
+  expect find_standing(readings, 9) is none and find_standing([], 10) is none
+  expect find_standing(readings, each(10, 19)) == 0 and find_standing(readings, each(20, 99)) == 1
+}
+
 test "evenly spaced readings share a run until the limit changes" {
   var segment = Segment.new()
   for minute in 0..5 {

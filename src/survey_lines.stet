@@ -60,6 +60,7 @@ spec fn stands_in(excursion: Excursion, period: Period) -> Bool {
 
 // Returns none unless one of the excursion's readings over the limit stands in the period.
 fn cut(excursion: Excursion, readings: [Reading], period: Period) -> Line? {
+  proved require segment.times_increase(readings)
   claim (result is not none) == stands_in(excursion, period)
   claim (result?.seconds_over else 0)
     == time_over.shared(excursion.start, excursion.end, period.start, period.end)
@@ -82,10 +83,14 @@ fn cut(excursion: Excursion, readings: [Reading], period: Period) -> Line? {
 
 // Returns the highest reading that stands at any time from `start` to `last`, inclusive.
 fn highest(readings: [Reading], start: Seconds, last: Seconds) -> Temperature {
-  from = readings.partition_point(reading => reading.time <= start) - 1
-  to = readings.partition_point(reading => reading.time <= last)
+  proved require segment.times_increase(readings)
+
+  (some(from), some(to)) = (
+    segment.find_standing(readings, start),
+    segment.find_standing(readings, last),
+  ) else panic("an excursion starts at a reading")
   var peak = packing.decode(readings[from].packed)
-  for reading in readings[from..to] { peak = max(peak, packing.decode(reading.packed)) }
+  for reading in readings[from..to + 1] { peak = max(peak, packing.decode(reading.packed)) }
   peak
 }
 

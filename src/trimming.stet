@@ -128,28 +128,26 @@ fn first_hidden(readings: [Reading], kept: Segment) -> Reading? {
   claim (result is none) == every reading in readings { is_shown(reading, kept.history()) }
 
   // This is the usual case, and saves unpacking months of readings.
-  if not readings.any(is_over) { return none }
+  if not readings.any(reading => reading.is_over_limit()) { return none }
 
   history = kept.readings()
   for reading in readings {
-    if is_over(reading) and not is_covered(reading, history) { return reading }
+    if reading.is_over_limit() and not is_covered(reading, history) { return reading }
   }
 
   none
 }
 
-// Whether the latest of `history` at or before the reading is at least as hot, and has a limit
-// that's no higher.
+// Whether the one of `history` that stands at the reading's time is at least as hot, and has a
+// limit that's no higher.
 fn is_covered(reading: Reading, history: [Reading]) -> Bool {
   proved require segment.times_increase(history)
   claim if excursions.is_over(reading) { result == is_shown(reading, history) }
 
-  taken = history.partition_point(each => each.time <= reading.time)
-  latest = history[..taken].last() else return false
+  at = segment.find_standing(history, reading.time) else return false
+  latest = history[at]
   packing.decode(latest.packed) >= packing.decode(reading.packed) and latest.limit <= reading.limit
 }
-
-fn is_over(reading: Reading) -> Bool { packing.decode(reading.packed) > reading.limit }
 
 spec fn is_new(reading: Reading, had: [Reading]) -> Bool {
   every earlier in had { earlier.time < reading.time }
