@@ -8,13 +8,13 @@
 //   4 bytes    the CRC-32C of all that comes before
 //
 // An entry has the size of the segment's name, the name in UTF-8, its number of records, its number
-// of runs, and then each run (see segment.Run):
+// of streaks, and then each streak (see segment.Streak):
 //
-//   varint     twice its gap in seconds, plus 1 if the next line follows. Otherwise its count is 1
-//   varint     twice its count, plus 1 if the next line follows. Otherwise its limit is unchanged
-//   varint     its limit in ticks, zigzag-encoded. The limit before a segment's first run is 0
+//   varint   twice its interval in seconds, plus 1 if the next line follows. Else its count is 1
+//   varint   twice its count, plus 1 if the next line follows. Else its limit is unchanged
+//   varint   its limit in ticks, zigzag-encoded. The limit before a segment's first streak is 0
 //
-// A segment's first gap is counted from one second before the year 0.
+// A segment's first interval is counted from one second before the year 0.
 part log_layout
 
 import crc
@@ -22,7 +22,7 @@ import cursor { Cursor }
 import leb128
 import ./heat_log { HeatLog, Name }
 import ./packing
-import ./segment { Run, Segment, Span }
+import ./segment { Streak, Segment, Span }
 import ./temperature { Temperature }
 
 const signature: [u8] = "THL"
@@ -86,30 +86,30 @@ fn put_entry(edit out: List<u8>, name: Str, entry: Segment) {
 
   cursor.put_length_prefixed(edit out, name)
   leb128.put(edit out, u64(entry.packed.size))
-  put_runs(edit out, entry.runs)
+  put_streaks(edit out, entry.streaks)
 }
 
-fn put_runs(edit out: List<u8>, runs: [Run]) {
-  claim out == old out + leb128.encoding(runs.size) + runs_bytes(runs)
+fn put_streaks(edit out: List<u8>, streaks: [Streak]) {
+  claim out == old out + leb128.encoding(streaks.size) + streaks_bytes(streaks)
 
-  leb128.put(edit out, u64(runs.size))
+  leb128.put(edit out, u64(streaks.size))
   var limit: Temperature = 0
-  for at, run in runs {
-    invariant limit == last_limit(runs[..at])
+  for at, streak in streaks {
+    invariant limit == last_limit(streaks[..at])
 
-    put_run(edit out, run, limit)
-    limit = run.limit
+    put_streak(edit out, streak, limit)
+    limit = streak.limit
   }
 }
 
-fn put_run(edit out: List<u8>, run: Run, limit_before: Temperature) {
-  claim out == old out + run_bytes(run, limit_before)
+fn put_streak(edit out: List<u8>, streak: Streak, limit_before: Temperature) {
+  claim out == old out + streak_bytes(streak, limit_before)
 
-  has_limit = run.limit != limit_before
-  has_count = has_limit or run.count > 1
-  leb128.put(edit out, u64(2 * run.gap + Int(has_count)))
-  if has_count { leb128.put(edit out, u64(2 * run.count + Int(has_limit))) }
-  if has_limit { leb128.put_zigzag(edit out, run.limit) }
+  has_limit = streak.limit != limit_before
+  has_count = has_limit or streak.count > 1
+  leb128.put(edit out, u64(2 * streak.interval + Int(has_count)))
+  if has_count { leb128.put(edit out, u64(2 * streak.count + Int(has_limit))) }
+  if has_limit { leb128.put_zigzag(edit out, streak.limit) }
 }
 
 pub fn decode(file: [u8]) -> HeatLog fails Unreadable {
@@ -177,11 +177,11 @@ fn read_segments(all_entries: [u8], all_records: [u8]) -> HeatLog fails Unreadab
       first_segment(written.entries()[log.segments.size..])
     }
 
-    (name, count, runs) = read_entry(edit directory) catch _ { fail :bad_directory }
+    (name, count, streaks) = read_entry(edit directory) catch _ { fail :bad_directory }
     if log.segments.has(name) { fail :bad_directory }
     if count > records.size / 2 { fail :wrong_count }
     packed = packing.read_all(records[..2 * count]) else fail :bad_record
-    tray = Segment.of_runs(runs, packed) else fail :bad_directory
+    tray = Segment.of_streaks(streaks, packed) else fail :bad_directory
     log.insert(name, tray)
     records = records[2 * count..]
   }
@@ -190,15 +190,15 @@ fn read_segments(all_entries: [u8], all_records: [u8]) -> HeatLog fails Unreadab
   log
 }
 
-// Returns a segment's name, its number of records and its runs.
-fn read_entry(edit directory: Cursor) -> (Name, Size, List<Run>) {
+// Returns a segment's name, its number of records and its streaks.
+fn read_entry(edit directory: Cursor) -> (Name, Size, List<Streak>) {
   claim every name: Name {
     every tray: Segment {
       if (old directory.rest).starts_with(entry_bytes(name, tray)) {
         succeeds
           and result.0 == name
           and result.1 == tray.packed.size
-          and result.2 == tray.runs
+          and result.2 == tray.streaks
           and old directory.rest == entry_bytes(name, tray) + directory.rest
       }
     }
@@ -207,63 +207,64 @@ fn read_entry(edit directory: Cursor) -> (Name, Size, List<Run>) {
   text = directory.length_prefixed().utf8() else fail Unreadable.bad_directory
   name = Name.of(text) else fail Unreadable.bad_directory
   record_count = directory.varint_size()
-  (name, record_count, read_runs(edit directory))
+  (name, record_count, read_streaks(edit directory))
 }
 
-fn read_runs(edit directory: Cursor) -> List<Run> {
-  claim every written: List<Run> {
-    if (old directory.rest).starts_with(leb128.encoding(written.size) + runs_bytes(written)) {
+fn read_streaks(edit directory: Cursor) -> List<Streak> {
+  claim every written: List<Streak> {
+    if (old directory.rest).starts_with(leb128.encoding(written.size) + streaks_bytes(written)) {
       succeeds
         and result == written
         and old directory.rest
-          == leb128.encoding(written.size) + runs_bytes(written) + directory.rest
+          == leb128.encoding(written.size) + streaks_bytes(written) + directory.rest
     }
   }
 
   count = directory.varint_size()
-  var runs = List<Run>(), limit: Temperature = 0
+  var streaks = List<Streak>(), limit: Temperature = 0
   for at in 0..count {
-    invariant limit == last_limit(runs)
-    invariant every written: List<Run> {
-      if (old directory.rest).starts_with(leb128.encoding(written.size) + runs_bytes(written)) {
+    invariant limit == last_limit(streaks)
+    invariant every written: List<Streak> {
+      if (old directory.rest).starts_with(leb128.encoding(written.size) + streaks_bytes(written)) {
         count == written.size
-          and runs == written[..at]
+          and streaks == written[..at]
           and old directory.rest
-            == leb128.encoding(count) + runs_bytes(written[..at]) + directory.rest
+            == leb128.encoding(count) + streaks_bytes(written[..at]) + directory.rest
       }
     }
 
-    prove every written: List<Run> {
-      if (old directory.rest).starts_with(leb128.encoding(written.size) + runs_bytes(written)) {
-        directory.rest.starts_with(run_bytes(written[at], limit))
-          and runs_bytes(written[..at + 1]) == runs_bytes(runs) + run_bytes(written[at], limit)
+    prove every written: List<Streak> {
+      if (old directory.rest).starts_with(leb128.encoding(written.size) + streaks_bytes(written)) {
+        directory.rest.starts_with(streak_bytes(written[at], limit))
+          and streaks_bytes(written[..at + 1])
+            == streaks_bytes(streaks) + streak_bytes(written[at], limit)
       }
     } by {
-      next_run(written, at)
+      next_streak(written, at)
     }
 
-    run = read_run(edit directory, limit)
-    limit = run.limit
-    runs.push(run)
+    streak = read_streak(edit directory, limit)
+    limit = streak.limit
+    streaks.push(streak)
   }
 
-  runs
+  streaks
 }
 
-fn read_run(edit directory: Cursor, limit_before: Temperature) -> Run {
-  claim every run: Run {
-    if (old directory.rest).starts_with(run_bytes(run, limit_before)) {
+fn read_streak(edit directory: Cursor, limit_before: Temperature) -> Streak {
+  claim every streak: Streak {
+    if (old directory.rest).starts_with(streak_bytes(streak, limit_before)) {
       succeeds
-        and result == run
-        and old directory.rest == run_bytes(run, limit_before) + directory.rest
+        and result == streak
+        and old directory.rest == streak_bytes(streak, limit_before) + directory.rest
     }
   }
 
-  (gap, has_count) = read_flagged(edit directory)
+  (interval, has_count) = read_flagged(edit directory)
   (count, has_limit) = if has_count { read_flagged(edit directory) } else { (1, false) }
-  if not has_limit { return Run { gap, count, limit: limit_before } }
+  if not has_limit { return Streak { interval, count, limit: limit_before } }
   limit = Temperature.of(directory.zigzag_varint()) else fail Unreadable.bad_directory
-  Run { gap, count, limit }
+  Streak { interval, count, limit }
 }
 
 // Reads a number that has a flag in its lowest bit.

@@ -16,7 +16,7 @@ fn file_of(record_count: u64, directory: [u8], records: [u8]) -> List<u8> {
 
 fn sealed(contents: [u8]) -> List<u8> { concat([contents, crc.crc32c(0, contents).le_bytes()]) }
 
-// The segment "a" has four records in three runs.
+// The segment "a" has four records in three streaks.
 const entry: [u8] = [
   1, 'a', 4, 3,
   3, 3, 10,  // One after 1 second, with a new limit of 5 ticks.
@@ -73,8 +73,8 @@ test "a true checksum doesn't excuse a wrong count or a bad record" {
 test "a true checksum doesn't excuse a bad directory" {
   expect decode(file_of(1, [1, 'a', 1, 1, 2], [0, 0])).record_count() == 1
   expect decode(file_of(1, [1, 'a', 1, 1, 0], [0, 0])) fails :bad_directory  // Time stands still.
-  expect decode(file_of(1, [1, 'a', 1, 1, 3, 4], [0, 0])) fails :bad_directory  // A run of two.
-  expect decode(file_of(1, [1, 'a', 1, 2, 2], [0, 0])) fails :bad_directory  // A run is missing.
+  expect decode(file_of(1, [1, 'a', 1, 1, 3, 4], [0, 0])) fails :bad_directory  // A streak of two.
+  expect decode(file_of(1, [1, 'a', 1, 2, 2], [0, 0])) fails :bad_directory  // A streak is missing.
   expect decode(file_of(1, [1, 0x1b, 1, 1, 2], [0, 0])) fails :bad_directory  // The name is ESC.
   expect decode(file_of(8, entry + entry, four_records + four_records)) fails :bad_directory
 }

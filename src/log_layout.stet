@@ -34,27 +34,27 @@ spec fn entry_bytes(name: Str, tray: Segment) -> List<u8> {
   leb128.encoding(name.size)
     + name.bytes
     + leb128.encoding(tray.packed.size)
-    + leb128.encoding(tray.runs.size)
-    + runs_bytes(tray.runs)
+    + leb128.encoding(tray.streaks.size)
+    + streaks_bytes(tray.streaks)
 }
 
-spec fn runs_bytes(runs: [Run]) -> List<u8> {
-  last = runs.last() else return []
-  before = runs[..runs.size - 1]
-  runs_bytes(before) + run_bytes(last, last_limit(before))
+spec fn streaks_bytes(streaks: [Streak]) -> List<u8> {
+  last = streaks.last() else return []
+  before = streaks[..streaks.size - 1]
+  streaks_bytes(before) + streak_bytes(last, last_limit(before))
 }
 
-spec fn last_limit(runs: [Run]) -> Temperature { runs.last()?.limit else 0 }
+spec fn last_limit(streaks: [Streak]) -> Temperature { streaks.last()?.limit else 0 }
 
-spec fn run_bytes(run: Run, limit_before: Temperature) -> List<u8> {
-  if run.limit != limit_before {
-    flagged_bytes(run.gap, true)
-      + flagged_bytes(run.count, true)
-      + leb128.encoding(Int(leb128.zigzag(run.limit)))
-  } else if run.count > 1 {
-    flagged_bytes(run.gap, true) + flagged_bytes(run.count, false)
+spec fn streak_bytes(streak: Streak, limit_before: Temperature) -> List<u8> {
+  if streak.limit != limit_before {
+    flagged_bytes(streak.interval, true)
+      + flagged_bytes(streak.count, true)
+      + leb128.encoding(Int(leb128.zigzag(streak.limit)))
+  } else if streak.count > 1 {
+    flagged_bytes(streak.interval, true) + flagged_bytes(streak.count, false)
   } else {
-    flagged_bytes(run.gap, false)
+    flagged_bytes(streak.interval, false)
   }
 }
 
@@ -62,14 +62,14 @@ spec fn flagged_bytes(number: Span, flag: Bool) -> List<u8> {
   leb128.encoding(2 * number + Int(flag))
 }
 
-// The bytes of the run at `at` come right after those of the runs before it.
-proof fn next_run(runs: [Run], at: Int) {
-  require 0 <= at < runs.size
-  claim runs_bytes(runs[..at + 1])
-    == runs_bytes(runs[..at]) + run_bytes(runs[at], last_limit(runs[..at]))
-  claim runs_bytes(runs).starts_with(runs_bytes(runs[..at + 1]))
+// The bytes of the streak at `at` come right after those of the streaks before it.
+proof fn next_streak(streaks: [Streak], at: Int) {
+  require 0 <= at < streaks.size
+  claim streaks_bytes(streaks[..at + 1])
+    == streaks_bytes(streaks[..at]) + streak_bytes(streaks[at], last_limit(streaks[..at]))
+  claim streaks_bytes(streaks).starts_with(streaks_bytes(streaks[..at + 1]))
 
-  if at + 1 < runs.size { next_run(runs[..runs.size - 1], at) }
+  if at + 1 < streaks.size { next_streak(streaks[..streaks.size - 1], at) }
 }
 
 // The first segment's entry and records come before all the others'.

@@ -3,10 +3,10 @@ import ./packing { Packed }
 import ./temperature { Temperature }
 import ./timestamp { Seconds }
 
-// The first reading's gap is counted from here, so that it's positive like any other.
+// The first reading's interval is counted from here, so that it's positive like any other.
 const origin = timestamp.earliest - 1
 
-// No gap is longer than this, and no segment has more readings.
+// No interval is longer than this, and no segment has more readings.
 pub type Span = Int where 1 <= it <= timestamp.latest - origin
 
 pub data Reading { time: Seconds, packed: Packed, limit: Temperature }
@@ -28,17 +28,18 @@ pub spec fn times_increase(readings: [Reading]) -> Bool {
   }
 }
 
-// `count` readings under one limit, each taken `gap` seconds after the reading before it. A logger
-// that keeps its pace needs only one run for all of its readings after the first.
-pub data Run { gap: Span, count: Span, limit: Temperature }
+// A streak is `count` readings under one limit, each taken `interval` seconds after the reading
+// before it. A logger that keeps its pace needs only one streak for all of its readings after the
+// first.
+pub data Streak { interval: Span, count: Span, limit: Temperature }
 
 pub type Segment {
-  pub readonly runs: List<Run> = [],
+  pub readonly streaks: List<Streak> = [],
   pub readonly packed: List<Packed> = [],
   last_time: Int = origin,
 } where origin <= last_time <= timestamp.latest
-  claim @packed.size == times_of(@runs).size
-  claim @last_time == end_of(@runs)
+  claim @packed.size == times_of(@streaks).size
+  claim @last_time == end_of(@streaks)
 
 // A reading came at `time`, when its segment already had one at `last_time`.
 pub data OutOfOrder { time: Seconds, last_time: Seconds }
@@ -47,15 +48,18 @@ pub data OutOfOrder { time: Seconds, last_time: Seconds }
 pub spec fn Segment.history(self) -> [Reading] {
   claim result.size == @packed.size
   claim every i, reading in result {
-    reading.time == times_of(@runs)[i]
-      and reading.limit == limits_of(@runs)[i]
+    reading.time == times_of(@streaks)[i]
+      and reading.limit == limits_of(@streaks)[i]
       and reading.packed == @packed[i]
   }
 
   claim times_increase(result)
 
-  range_list(0, @packed.size)
-    .map(i => Reading { time: times_of(@runs)[i], packed: @packed[i], limit: limits_of(@runs)[i] })
+  range_list(0, @packed.size).map(i => Reading {
+    time: times_of(@streaks)[i],
+    packed: @packed[i],
+    limit: limits_of(@streaks)[i],
+  })
 }
 
 pub fn Segment.new() -> Segment {
@@ -71,31 +75,31 @@ pub fn Segment.time_range(self) -> (Seconds, Seconds)? {
     first == @history()[0].time and last == @history()[@history().size - 1].time
   }
 
-  first = try @runs.first()
-  (origin + first.gap, @last_time)
+  first = try @streaks.first()
+  (origin + first.interval, @last_time)
 }
 
-// Rebuilds a segment from its parts. Returns none unless the runs stand for just that many
+// Rebuilds a segment from its parts. Returns none unless the streaks stand for just that many
 // readings, and end by the year 9999.
-pub fn Segment.of_runs(take runs: List<Run>, take packed: List<Packed>) -> Segment? {
-  claim if result is some(built) { built.runs == old runs and built.packed == old packed }
+pub fn Segment.of_streaks(take streaks: List<Streak>, take packed: List<Packed>) -> Segment? {
+  claim if result is some(built) { built.streaks == old streaks and built.packed == old packed }
   claim every whole: Segment {
-    if whole.runs == old runs and whole.packed == old packed { result == whole }
+    if whole.streaks == old streaks and whole.packed == old packed { result == whole }
   }
 
   var count = 0, last_time = origin
-  for at, run in runs {
-    invariant count == times_of(runs[..at]).size and last_time == end_of(runs[..at])
+  for at, streak in streaks {
+    invariant count == times_of(streaks[..at]).size and last_time == end_of(streaks[..at])
 
-    prove end_of(runs[..at + 1]) <= end_of(runs)
-    length = try run.gap.checked_mul(run.count)
+    prove end_of(streaks[..at + 1]) <= end_of(streaks)
+    length = try streak.interval.checked_mul(streak.count)
     if length > timestamp.latest - last_time { return none }
     last_time += length
-    count += run.count
+    count += streak.count
   }
 
   if count != packed.size { return none }
-  Segment { runs, packed, last_time }
+  Segment { streaks, packed, last_time }
 }
 
 pub fn Segment.add(edit self, reading: Reading) {
@@ -110,17 +114,19 @@ pub fn Segment.add(edit self, reading: Reading) {
     fail OutOfOrder { time: reading.time, last_time: @last_time }
   }
 
-  gap = reading.time - @last_time
-  if @runs.last() is some(run) and run.gap == gap and run.limit == reading.limit {
-    @runs[@runs.size - 1].count += 1
+  interval = reading.time - @last_time
+  if @streaks.last() is some(streak)
+      and streak.interval == interval
+      and streak.limit == reading.limit {
+    @streaks[@streaks.size - 1].count += 1
   } else {
-    @runs.push(Run { gap, count: 1, limit: reading.limit })
+    @streaks.push(Streak { interval, count: 1, limit: reading.limit })
   }
 
   @packed.push(reading.packed)
   @last_time = reading.time
-  prove times_of(@runs) == times_of(old @runs) + [reading.time]
-  prove limits_of(@runs) == limits_of(old @runs) + [reading.limit]
+  prove times_of(@streaks) == times_of(old @streaks) + [reading.time]
+  prove limits_of(@streaks) == limits_of(old @streaks) + [reading.limit]
 }
 
 // Adds the readings of a later run. If it fails, some may have been added.
@@ -147,8 +153,8 @@ pub fn Segment.readings(self) -> List<Reading> {
 
   var readings = List<Reading>(), time = origin
   readings.reserve(@packed.size)
-  for at, run in @runs {
-    spec done = @runs[..at]
+  for at, streak in @streaks {
+    spec done = @streaks[..at]
 
     invariant time == end_of(done) and readings.size == times_of(done).size
     invariant every i, reading in readings {
@@ -157,21 +163,21 @@ pub fn Segment.readings(self) -> List<Reading> {
 
     invariant every i, reading in readings { reading.packed == @packed[i] and reading.time <= time }
 
-    spec with_run = @runs[..at + 1]
-    prove with_run[..at] == done
-    for taken in 0..run.count {
-      invariant time == end_of(done) + taken * run.gap
+    spec with_streak = @streaks[..at + 1]
+    prove with_streak[..at] == done
+    for taken in 0..streak.count {
+      invariant time == end_of(done) + taken * streak.interval
         and readings.size == times_of(done).size + taken
       invariant every i, reading in readings {
-        reading.time == times_of(with_run)[i] and reading.limit == limits_of(with_run)[i]
+        reading.time == times_of(with_streak)[i] and reading.limit == limits_of(with_streak)[i]
       }
 
       invariant every i, reading in readings {
         reading.packed == @packed[i] and reading.time <= time
       }
 
-      time += run.gap
-      readings.push(Reading { time, packed: @packed[readings.size], limit: run.limit })
+      time += streak.interval
+      readings.push(Reading { time, packed: @packed[readings.size], limit: streak.limit })
     }
   }
 
@@ -179,33 +185,33 @@ pub fn Segment.readings(self) -> List<Reading> {
 }
 
 // Counts those of `others` that come before the segment's last reading, at a second for which it
-// has none. It goes back through the runs only as far as it must, and unpacks none of them.
+// has none. It goes back through the streaks only as far as it must, and unpacks none of them.
 pub fn Segment.count_missed(self, others: Segment) -> Size {
   claim result == others.history().count(other => @misses(other.time))
 
   readings = others.readings()
   var missed = 0, left = readings.size, end = @last_time
-  for at, run in reverse @runs {
-    invariant end == end_of(@runs[..at])
+  for at, streak in reverse @streaks {
+    invariant end == end_of(@streaks[..at])
     invariant missed == readings[left..].count(other => @misses(other.time))
-    invariant if at < @runs.size {
+    invariant if at < @streaks.size {
       every other in readings[..left] { other.time <= end }
     }
 
     if left == 0 { break }
-    start = end - run.gap * run.count
-    prove start == end_of(@runs[..at])
+    start = end - streak.interval * streak.count
+    prove start == end_of(@streaks[..at])
     while left > 0 and readings[left - 1].time > start {
       invariant missed == readings[left..].count(other => @misses(other.time))
-      invariant if at + 1 < @runs.size {
+      invariant if at + 1 < @streaks.size {
         every other in readings[..left] { other.time <= end }
       }
 
       left -= 1
       time = readings[left].time
-      proof times_in_run(@runs, at, time)
-      prove @misses(time) == (time < end and (time - start) % run.gap != 0)
-      if time < end and (time - start) % run.gap != 0 { missed += 1 }
+      proof times_in_streak(@streaks, at, time)
+      prove @misses(time) == (time < end and (time - start) % streak.interval != 0)
+      if time < end and (time - start) % streak.interval != 0 { missed += 1 }
     }
 
     end = start
@@ -222,46 +228,49 @@ pub spec fn Segment.misses(self, time: Int) -> Bool {
     and every reading in @history() { reading.time != time }
 }
 
-// Within one run, the readings are at the multiples of its gap.
-proof fn times_in_run(runs: [Run], at: Int, time: Int) {
-  require 0 <= at < runs.size
-  claim end_of(runs[..at + 1]) <= end_of(runs)
-  claim times_of(runs).has(end_of(runs[..at + 1]))
-  claim if end_of(runs[..at]) < time <= end_of(runs[..at + 1]) {
-    times_of(runs).has(time) == ((time - end_of(runs[..at])) % runs[at].gap == 0)
+// Within one streak, the readings are at the multiples of its interval.
+proof fn times_in_streak(streaks: [Streak], at: Int, time: Int) {
+  require 0 <= at < streaks.size
+  claim end_of(streaks[..at + 1]) <= end_of(streaks)
+  claim times_of(streaks).has(end_of(streaks[..at + 1]))
+  claim if end_of(streaks[..at]) < time <= end_of(streaks[..at + 1]) {
+    times_of(streaks).has(time) == ((time - end_of(streaks[..at])) % streaks[at].interval == 0)
   }
 
-  before = runs[..runs.size - 1]
+  before = streaks[..streaks.size - 1]
   if at < before.size {
-    times_in_run(before, at, time)
+    times_in_streak(before, at, time)
   } else {
-    steps = (time - end_of(before)) / runs[at].gap
-    prove if 1 <= steps <= runs[at].count {
-      times_of(runs)[times_of(before).size + steps - 1] == end_of(before) + steps * runs[at].gap
+    steps = (time - end_of(before)) / streaks[at].interval
+    prove if 1 <= steps <= streaks[at].count {
+      times_of(streaks)[times_of(before).size + steps - 1]
+        == end_of(before) + steps * streaks[at].interval
     }
   }
 }
 
-// The time of each reading that the runs stand for.
-pub spec fn times_of(runs: [Run]) -> [Int] {
-  claim every time in result { origin < time <= end_of(runs) }
+// The time of each reading that the streaks stand for.
+pub spec fn times_of(streaks: [Streak]) -> [Int] {
+  claim every time in result { origin < time <= end_of(streaks) }
   claim every j in 0..result.size {
     every i in 0..j { result[i] < result[j] }
   }
 
-  last = runs.last() else return []
-  before = runs[..runs.size - 1]
-  times_of(before) + range_list(0, last.count).map(i => end_of(before) + (i + 1) * last.gap)
+  last = streaks.last() else return []
+  before = streaks[..streaks.size - 1]
+  times_of(before) + range_list(0, last.count).map(i => end_of(before) + (i + 1) * last.interval)
 }
 
-// The limit of each reading that the runs stand for.
-pub spec fn limits_of(runs: [Run]) -> [Int] {
-  claim result.size == times_of(runs).size
+// The limit of each reading that the streaks stand for.
+pub spec fn limits_of(streaks: [Streak]) -> [Int] {
+  claim result.size == times_of(streaks).size
   claim every limit in result { limit.abs() <= temperature.max_ticks }
 
-  last = runs.last() else return []
-  limits_of(runs[..runs.size - 1]) + range_list(0, last.count).map(_ => Int(last.limit))
+  last = streaks.last() else return []
+  limits_of(streaks[..streaks.size - 1]) + range_list(0, last.count).map(_ => Int(last.limit))
 }
 
-// The time of the last reading that the runs stand for.
-spec fn end_of(runs: [Run]) -> Int { origin + runs.sum(run => run.gap * run.count) }
+// The time of the last reading that the streaks stand for.
+spec fn end_of(streaks: [Streak]) -> Int {
+  origin + streaks.sum(streak => streak.interval * streak.count)
+}

@@ -8,16 +8,16 @@ test "a reading stands from its time until the next one's" {
   expect find_standing(readings, each(10, 19)) == 0 and find_standing(readings, each(20, 99)) == 1
 }
 
-test "evenly spaced readings share a run until the limit changes" {
+test "evenly spaced readings share a streak until the limit changes" {
   var segment = Segment.new()
   for minute in 0..5 {
     segment.add(reading_at(60 * minute, limit: if minute < 4 { 7 } else { 8 }))
   }
 
-  expect segment.runs == [
-    Run { gap: -origin, count: 1, limit: 7 },
-    Run { gap: 60, count: 3, limit: 7 },
-    Run { gap: 60, count: 1, limit: 8 },
+  expect segment.streaks == [
+    Streak { interval: -origin, count: 1, limit: 7 },
+    Streak { interval: 60, count: 3, limit: 7 },
+    Streak { interval: 60, count: 1, limit: 8 },
   ]
 }
 
@@ -55,12 +55,13 @@ test "a segment gives back the readings that it accepted" (steps: List<(Step, Bo
   expect segment.readings() == accepted
 }
 
-test "runs have to match their readings, and end in time" {
+test "streaks have to match their readings, and end in time" {
   two = [packing.round_up(0), packing.round_up(1)]
   longest = timestamp.latest - origin
-  expect Segment.of_runs([Run { gap: 1, count: 2, limit: 0 }], two) is not none
-  expect Segment.of_runs([Run { gap: 1, count: each(1, 3), limit: 0 }], two) is none
-  expect Segment.of_runs([Run { gap: longest, count: each(2, longest), limit: 0 }], two) is none
+  expect Segment.of_streaks([Streak { interval: 1, count: 2, limit: 0 }], two) is not none
+  expect Segment.of_streaks([Streak { interval: 1, count: each(1, 3), limit: 0 }], two) is none
+  expect Segment.of_streaks([Streak { interval: longest, count: each(2, longest), limit: 0 }], two)
+    is none
 }
 
 fn segment_of(steps: [Step]) -> Segment {
