@@ -1,5 +1,5 @@
 // The readings of every segment, as they're held in memory.
-import ./segment { Reading, Segment }
+import ./segment { OutOfOrder, Reading, Segment, all_before }
 import ./timestamp { Seconds }
 
 // A name is printed as it is, so it can't have control characters.
@@ -15,9 +15,11 @@ pub type HeatLog { pub readonly segments: Map<Text, Segment> = Map() }
 pub data BadName {}
 
 // The new readings of the segment `name` don't all come after those that it has.
-pub data Overlap { name: Text, cause: segment.OutOfOrder }
+pub data Overlap { name: Text, cause: OutOfOrder }
 
-pub spec fn HeatLog.reading_count(self) -> Int { @segments.values().sum(each => each.packed.size) }
+pub spec fn HeatLog.reading_count(self) -> Int {
+  @segments.values().sum(segment => segment.packed.size)
+}
 
 pub fn HeatLog.new() -> HeatLog { HeatLog {} }
 
@@ -25,7 +27,7 @@ pub spec fn HeatLog.entries(self) -> [MapEntry<Text, Segment>] { @segments.entry
 
 // The readings of the segment `name`, oldest first. It has none if it isn't in the log.
 pub spec fn HeatLog.history(self, name: Text) -> [Reading] {
-  if @segments.get(name) is some(tray) { tray.history() } else { [] }
+  if @segments.get(name) is some(segment) { segment.history() } else { [] }
 }
 
 // Each reading is one record of the file.
@@ -33,22 +35,22 @@ pub fn HeatLog.record_count(self) -> Size {
   claim result == @reading_count()
 
   var count = 0
-  for _, each in @segments { count += each.packed.size }
+  for _, segment in @segments { count += segment.packed.size }
   count
 }
 
 // Returns the times of the earliest and the latest reading of any segment, or none if there are no
 // readings.
 pub fn HeatLog.time_range(self) -> (Seconds, Seconds)? {
-  claim every _, each in @segments {
-    every reading in each.history() {
+  claim every _, segment in @segments {
+    every reading in segment.history() {
       result is some((earliest, latest)) and earliest <= reading.time <= latest
     }
   }
 
   var range: (Seconds, Seconds)? = none
-  for _, each in @segments {
-    (first, last) = each.time_range() else continue
+  for _, segment in @segments {
+    (first, last) = segment.time_range() else continue
     (earliest, latest) = range else (first, last)
     range = (min(earliest, first), max(latest, last))
   }
@@ -58,12 +60,11 @@ pub fn HeatLog.time_range(self) -> (Seconds, Seconds)? {
 
 // Adds a reading to the segment `name`, which may be new.
 pub fn HeatLog.add(edit self, name: Str, reading: Reading) fails BadName | Overlap {
-  claim succeeds
-    == (Name.of(name) is not none and segment.all_before((old self).history(name), [reading]))
+  claim succeeds == (Name.of(name) is not none and all_before((old self).history(name), [reading]))
   claim if succeeds { @is_after_adding(old self, name, reading) }
 
-  edit tray = @segments.get_or_insert_by(name, () => new_segment(name))
-  tray.add(reading) catch cause { fail Overlap { name, cause } }
+  edit segment = @segments.get_or_insert_by(name, () => new_segment(name))
+  segment.add(reading) catch cause { fail Overlap { name, cause } }
 }
 
 // Whether this is the log `before`, with just one more reading at the end of the segment `name`.
@@ -79,10 +80,10 @@ fn new_segment(name: Str) -> Segment {
 }
 
 // Adds a whole segment that the log doesn't have yet.
-pub fn HeatLog.insert(edit self, name: Name, take tray: Segment) {
+pub fn HeatLog.insert(edit self, name: Name, take segment: Segment) {
   proved require not @segments.has(name)
 
-  @segments[name] = tray
+  @segments[name] = segment
 }
 
 // Adds the readings of a later run. If it fails, some may have been added.
@@ -90,9 +91,8 @@ pub fn HeatLog.append(edit self, later: HeatLog) {
   claim if succeeds { @is_after_appending(old self, later) }
 
   // A run is refused just when one of its readings isn't later than one that its segment had.
-  claim succeeds == every name, added in later.segments {
-    segment.all_before((old self).history(name), added.history())
-  }
+  claim succeeds
+    == every name, added in later.segments { all_before((old self).history(name), added.history()) }
 
   for name, added in later.segments {
     invariant every other: Text {
@@ -100,8 +100,8 @@ pub fn HeatLog.append(edit self, later: HeatLog) {
         == (old self).history(other) + if _rest.has(other) { [] } else { later.history(other) }
     }
 
-    invariant every other, tray in later.segments {
-      _rest.has(other) or segment.all_before((old self).history(other), tray.history())
+    invariant every other, segment in later.segments {
+      _rest.has(other) or all_before((old self).history(other), segment.history())
     }
 
     edit kept = @segments.get_or_insert(name, Segment.new())

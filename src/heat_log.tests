@@ -10,15 +10,15 @@ test "two runs make the same log as one" (first: List<Sample>, second: List<Samp
 test "the same run can't be added twice" (sample: Sample, others: List<Sample>) {
   run = log_of([sample] + others)
   var log = copy run
-  expect log.append(run) fails overlap and overlap.name == sample.tray.name
+  expect log.append(run) fails overlap and overlap.name == sample.segment.name
 }
 
 test "a run is refused if any of its segments overlaps, even after others that don't" {
-  sample = Sample { tray: :a, interval: :second, measured: 0, limit: :zero }
-  var log = log_of([Sample { ..sample, tray: :c }], start: 2)
-  run = log_of([sample, Sample { ..sample, tray: :b }, Sample { ..sample, tray: :c }])
+  sample = Sample { segment: :a, interval: :second, measured: 0, limit: :zero }
+  var log = log_of([Sample { ..sample, segment: :c }], start: 2)
+  run = log_of([sample, Sample { ..sample, segment: :b }, Sample { ..sample, segment: :c }])
   expect log.append(run) fails overlap
-    and overlap == Overlap { name: "c", cause: segment.OutOfOrder { time: 3, last_time: 3 } }
+    and overlap == Overlap { name: "c", cause: OutOfOrder { time: 3, last_time: 3 } }
 }
 
 test "a name has something to print, and nothing that would control a terminal" {

@@ -70,7 +70,7 @@ fn directory_of(log: HeatLog) -> List<u8> {
   claim result == directory_bytes(log.entries())
 
   var directory = List<u8>()
-  for name, each in log.segments { put_entry(edit directory, name, each) }
+  for name, segment in log.segments { put_entry(edit directory, name, segment) }
   directory
 }
 
@@ -78,15 +78,15 @@ fn put_records(edit out: List<u8>, log: HeatLog) {
   claim out.size == old out.size + 2 * log.reading_count()
   claim out == old out + records_bytes(log.entries())
 
-  for _, each in log.segments { packing.put_in_pairs(edit out, each.packed) }
+  for _, segment in log.segments { packing.put_in_pairs(edit out, segment.packed) }
 }
 
-fn put_entry(edit out: List<u8>, name: Str, entry: Segment) {
-  claim out == old out + entry_bytes(name, entry)
+fn put_entry(edit out: List<u8>, name: Str, segment: Segment) {
+  claim out == old out + entry_bytes(name, segment)
 
   cursor.put_length_prefixed(edit out, name)
-  leb128.put(edit out, u64(entry.packed.size))
-  put_streaks(edit out, entry.streaks)
+  leb128.put(edit out, u64(segment.packed.size))
+  put_streaks(edit out, segment.streaks)
 }
 
 fn put_streaks(edit out: List<u8>, streaks: [Streak]) {
@@ -181,8 +181,8 @@ fn read_segments(all_entries: [u8], all_records: [u8]) -> HeatLog fails Unreadab
     if log.segments.has(name) { fail :bad_directory }
     if count > records.size / 2 { fail :wrong_count }
     packed = packing.read_all(records[..2 * count]) else fail :bad_record
-    tray = Segment.of_streaks(streaks, packed) else fail :bad_directory
-    log.insert(name, tray)
+    segment = Segment.of_streaks(streaks, packed) else fail :bad_directory
+    log.insert(name, segment)
     records = records[2 * count..]
   }
 
@@ -193,13 +193,13 @@ fn read_segments(all_entries: [u8], all_records: [u8]) -> HeatLog fails Unreadab
 // Returns a segment's name, its number of records and its streaks.
 fn read_entry(edit directory: Cursor) -> (Name, Size, List<Streak>) {
   claim every name: Name {
-    every tray: Segment {
-      if (old directory.rest).starts_with(entry_bytes(name, tray)) {
+    every segment: Segment {
+      if (old directory.rest).starts_with(entry_bytes(name, segment)) {
         succeeds
           and result.0 == name
-          and result.1 == tray.packed.size
-          and result.2 == tray.streaks
-          and old directory.rest == entry_bytes(name, tray) + directory.rest
+          and result.1 == segment.packed.size
+          and result.2 == segment.streaks
+          and old directory.rest == entry_bytes(name, segment) + directory.rest
       }
     }
   }

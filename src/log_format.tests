@@ -27,14 +27,14 @@ const entry: [u8] = [
 const four_records: [u8] = [0x00, 0x3c, 0x00, 0x40, 0x00, 0x42, 0x00, 0x44]  // 1, 2, 3 and 4
 
 test "the format, worked by hand" {
-  var tray = Segment.new()
+  var segment = Segment.new()
   for i, seconds in [0, 60, 120, 181] {
     packed = packing.round_up((i + 1) * temperature.ticks_per_degree)
-    tray.add(Reading { time: timestamp.earliest + seconds, packed, limit: 5 })
+    segment.add(Reading { time: timestamp.earliest + seconds, packed, limit: 5 })
   }
 
   var log = HeatLog.new()
-  log.insert("a", tray)
+  log.insert("a", segment)
   expect encode(log) == file_of(4, entry, four_records)
   expect encode(HeatLog.new()) == file_of(0, [], [])
 }
@@ -85,5 +85,5 @@ test "whatever is accepted under a true checksum is a sound log" (changes: List<
   for (at, byte) in changes.first_items(3) { contents[Int(at) % contents.size] = byte }
   log = decode(sealed(contents)) catch _ { return }
   expect decode(encode(log)) == log
-  expect log.segments.values().sum(each => each.readings().size) == log.record_count()
+  expect log.segments.values().sum(segment => segment.readings().size) == log.record_count()
 }

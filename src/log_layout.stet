@@ -30,12 +30,12 @@ spec fn directory_bytes(entries: [MapEntry<Text, Segment>]) -> List<u8> {
   entries.flat_map(entry => entry_bytes(entry.key, entry.value))
 }
 
-spec fn entry_bytes(name: Str, tray: Segment) -> List<u8> {
+spec fn entry_bytes(name: Str, segment: Segment) -> List<u8> {
   leb128.encoding(name.size)
     + name.bytes
-    + leb128.encoding(tray.packed.size)
-    + leb128.encoding(tray.streaks.size)
-    + streaks_bytes(tray.streaks)
+    + leb128.encoding(segment.packed.size)
+    + leb128.encoding(segment.streaks.size)
+    + streaks_bytes(segment.streaks)
 }
 
 spec fn streaks_bytes(streaks: [Streak]) -> List<u8> {

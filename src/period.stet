@@ -16,8 +16,8 @@ pub fn choose(log: HeatLog, from: Seconds?, to: Seconds?) -> Period? {
   }
 
   // Every reading that was asked about is in the period.
-  claim every _, each in log.segments {
-    every reading in each.history() {
+  claim every _, segment in log.segments {
+    every reading in segment.history() {
       if (from else reading.time) <= reading.time < (to else reading.time + 1) {
         result is some(period) and period.has(reading.time)
       }

@@ -2,8 +2,13 @@ import ./samples { Sample }
 
 // Segment b is read at 60, a at 120 and 240, and c at 180.
 fn four_minutes() -> HeatLog {
-  trays: [samples.Tray] = [:b, :a, :c, :a]
-  samples.log_of(trays.map(tray => Sample { tray, interval: :minute, measured: 0, limit: :zero }))
+  segments: [samples.SegmentName] = [:b, :a, :c, :a]
+  samples.log_of(segments.map(segment => Sample {
+    segment,
+    interval: :minute,
+    measured: 0,
+    limit: :zero,
+  }))
 }
 
 test "a period runs from the earliest reading of any segment, and includes the latest" {

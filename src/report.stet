@@ -10,9 +10,9 @@ data Flagged { name: Str, excursions: List<Excursion> }
 
 // Returns the segments that went over their limits, in the order of their names.
 fn flagged_in(log: HeatLog) -> List<Flagged> {
-  claim every name, each in log.segments {
-    if went_over(each.history()) {
-      any flagged in result { flagged.is_about(name, each.history()) }
+  claim every name, segment in log.segments {
+    if went_over(segment.history()) {
+      any flagged in result { flagged.is_about(name, segment.history()) }
     }
   }
 
@@ -21,11 +21,11 @@ fn flagged_in(log: HeatLog) -> List<Flagged> {
 
   var all = List<Flagged>()
   spec var done = 0
-  for name, each in log.segments {
+  for name, segment in log.segments {
     invariant done == log.segments.size - _rest.size()
       and all.size == over_count(log.entries()[..done])
 
-    found = excursions.find(each.readings())
+    found = excursions.find(segment.readings())
     if not found.is_empty() { all.push(Flagged { name, excursions: found }) }
     spec done += 1
   }
@@ -69,8 +69,8 @@ pub spec fn misses_nothing(page: [u8], log: HeatLog) -> Bool {
 
 pub fn text(log: HeatLog) -> Text {
   claim misses_nothing(result, log)
-  claim every name, each in log.segments {
-    if went_over(each.history()) { flags(result, name, each.history()) }
+  claim every name, segment in log.segments {
+    if went_over(segment.history()) { flags(result, name, segment.history()) }
   }
 
   // The last line says how many segments went over.

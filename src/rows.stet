@@ -175,9 +175,9 @@ fn reading_of(time: Seconds, measured: Bounds, limit: Bounds) -> Reading {
 // Passes `add` the whole log as CSV, a segment at a time. Packing that gives the same log again.
 pub fn write<E>(log: HeatLog, add: fn([u8]) fails E) {
   add("{columns.join(",")}\n")
-  for name, each in log.segments {
+  for name, segment in log.segments {
     name_cell = cell_text(name)
-    for reading in each.readings() {
+    for reading in segment.readings() {
       time = timestamp.text(reading.time)
       packed = temperature.exact_text(packing.decode(reading.packed))
       add("{time},{name_cell},{packed},{temperature.limit_text(reading.limit)}\n")

@@ -6,7 +6,7 @@ import ./segment { Reading }
 import ./temperature { Temperature, ticks_per_degree }
 
 // There are only a few of each, so that readings often share a segment, an interval or a limit.
-pub type Tray = a | b | c
+pub type SegmentName = a | b | c
 
 pub table Interval | seconds: Int {
   minute           | 60
@@ -38,7 +38,12 @@ pub table PlantLimit | hundredths: Int {
 // How far a reading is above its limit, in hundredths of a degree.
 pub type Excess = Int where -8 <= it <= 8
 
-pub data Sample { tray: Tray, interval: Interval, measured: Temperature, limit: EdgeLimit }
+pub data Sample {
+  segment: SegmentName,
+  interval: Interval,
+  measured: Temperature,
+  limit: EdgeLimit,
+}
 
 // Each sample is taken its interval after the one before, and the first its interval after `start`.
 pub fn log_of(samples: [Sample], start: Int = 0) -> HeatLog {
@@ -46,7 +51,7 @@ pub fn log_of(samples: [Sample], start: Int = 0) -> HeatLog {
   for sample in samples {
     time += sample.interval.seconds
     reading = Reading { time, packed: packing.round_up(sample.measured), limit: sample.limit.ticks }
-    log.add(sample.tray.name, reading)
+    log.add(sample.segment.name, reading)
   }
 
   log
@@ -63,7 +68,7 @@ pub table Code | hundredths: Int {
 // A segment's reading, which is taken `interval` after its last, and keeps its limit unless it has
 // one.
 pub data Taken {
-  tray: Tray,
+  segment: SegmentName,
   interval: ShortInterval,
   excess: Excess,
   limit: PlantLimit?,
@@ -72,8 +77,8 @@ pub data Taken {
 
 pub fn rows_of(readings: [Taken]) -> List<Row> {
   var rows = List<Row>()
-  for Taken { tray, interval, excess, limit, code } in readings {
-    last = rows.last_where(row => row.name == tray.name)
+  for Taken { segment, interval, excess, limit, code } in readings {
+    last = rows.last_where(row => row.name == segment.name)
     hundredths = limit?.hundredths else last?.limit else 7030
     seconds = (last?.seconds else 0) + interval.seconds
 
@@ -84,7 +89,7 @@ pub fn rows_of(readings: [Taken]) -> List<Row> {
       hundredths + excess
     }
 
-    rows.push(Row { seconds, name: tray.name, measured, limit: hundredths })
+    rows.push(Row { seconds, name: segment.name, measured, limit: hundredths })
   }
 
   rows

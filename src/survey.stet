@@ -16,9 +16,9 @@ pub data Tolerance { join_seconds: Size, gap_seconds: Size }
 data Findings { name: Str, lines: List<Line>, seconds_over: Int, gaps: List<Gap> }
 
 pub fn text(log: HeatLog, period: Period, tolerance: Tolerance) -> Text {
-  claim every name, each in log.segments {
+  claim every name, segment in log.segments {
     any found: Findings {
-      found.is_about(name, each.history(), period, tolerance) and shows(result, found)
+      found.is_about(name, segment.history(), period, tolerance) and shows(result, found)
     }
   }
 
@@ -37,13 +37,13 @@ pub fn text(log: HeatLog, period: Period, tolerance: Tolerance) -> Text {
 }
 
 fn findings_in(log: HeatLog, period: Period, tolerance: Tolerance) -> List<Findings> {
-  claim every name, each in log.segments {
-    any found in result { found.is_about(name, each.history(), period, tolerance) }
+  claim every name, segment in log.segments {
+    any found in result { found.is_about(name, segment.history(), period, tolerance) }
   }
 
   var all = List<Findings>()
-  for name, each in log.segments {
-    readings = each.readings()
+  for name, segment in log.segments {
+    readings = segment.readings()
     lines = survey_lines.find(readings, period, tolerance.join_seconds)
     all.push(Findings {
       name,

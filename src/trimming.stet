@@ -38,10 +38,10 @@ fn losses(run: HeatLog, log: HeatLog) -> List<Loss> {
   claim are_losses(result, run, log)
 
   var all = List<Loss>()
-  for name, tray in run.segments {
+  for name, segment in run.segments {
     kept = log.segments.get(name) else continue
     (_, last_time) = kept.time_range() else continue
-    count = kept.count_missed(tray)
+    count = kept.count_missed(segment)
     if count > 0 { all.push(Loss { name, count, last_time }) }
   }
 
@@ -78,7 +78,7 @@ fn without_old(run: HeatLog, log: HeatLog) -> HeatLog fails HiddenExcursion {
   claim succeeds == every name: Text { hides_nothing(run.history(name), log.history(name)) }
 
   var trimmed = HeatLog.new()
-  for name, tray in run.segments {
+  for name, segment in run.segments {
     invariant every other: Text {
       trimmed.segments.has(other) == (run.segments.has(other) and not _rest.has(other))
     }
@@ -91,9 +91,9 @@ fn without_old(run: HeatLog, log: HeatLog) -> HeatLog fails HiddenExcursion {
     }
 
     fresh = if log.segments.get(name) is some(kept) {
-      trim(tray, kept) catch cause { fail HiddenExcursion { overlap: Overlap { name, cause } } }
+      trim(segment, kept) catch cause { fail HiddenExcursion { overlap: Overlap { name, cause } } }
     } else {
-      tray
+      segment
     }
 
     trimmed.insert(name, fresh)
@@ -102,12 +102,15 @@ fn without_old(run: HeatLog, log: HeatLog) -> HeatLog fails HiddenExcursion {
   trimmed
 }
 
-fn trim(tray: Segment, kept: Segment) -> Segment fails OutOfOrder {
-  claim if succeeds { result.history() == new_in(tray.history(), kept.history()) }
-  claim succeeds == hides_nothing(tray.history(), kept.history())
+fn trim(segment: Segment, kept: Segment) -> Segment fails OutOfOrder {
+  claim if succeeds {
+    result.history() == new_in(segment.history(), kept.history())
+  }
 
-  (_, last_time) = kept.time_range() else return tray
-  readings = tray.readings()
+  claim succeeds == hides_nothing(segment.history(), kept.history())
+
+  (_, last_time) = kept.time_range() else return segment
+  readings = segment.readings()
   old_count = readings.partition_point(reading => reading.time <= last_time)
   if first_hidden(readings[..old_count], kept) is some(hidden) {
     fail OutOfOrder { time: hidden.time, last_time }

@@ -2,7 +2,7 @@
 import server/scenarios { run_command, write_file }
 import ../main { monday, printed, tuesday, with_tool }
 import ../model { Row }
-import ../samples { Excess, Interval, PlantLimit, Tray }
+import ../samples { Excess, Interval, PlantLimit, SegmentName }
 
 test "the report comes from the log alone, and an excursion may span two runs" with scenarios {
   with_tool(() => {
@@ -83,7 +83,7 @@ fn check_against_model(runs: [List<List<Row>>]) {
   })
 }
 
-type Step = row(Tray, Interval, PlantLimit, Excess) | repeat(Excess) | next_file | next_run
+type Step = row(SegmentName, Interval, PlantLimit, Excess) | repeat(Excess) | next_file | next_run
 
 test "the report and the dump match a plain model, however the rows are split up" (
   steps: List<Step>,
@@ -93,10 +93,10 @@ test "the report and the dump match a plain model, however the rows are split up
   for step in steps {
     edit files = runs[runs.size - 1]
     match step {
-      :row(tray, interval, limit, excess) => {
+      :row(segment, interval, limit, excess) => {
         row = Row {
           seconds: row.seconds + interval.seconds,
-          name: tray.name,
+          name: segment.name,
           measured: limit.hundredths + excess,
           limit: limit.hundredths,
         }
