@@ -41,7 +41,7 @@ pub fn find(readings: [Reading]) -> List<Excursion> {
     }
 
     invariant every excursion in found { happened(excursion, readings[..at]) }
-    invariant are_in_order(found)
+    invariant follow_one_another(found)
     invariant every i in 1..found.size { found[i - 1].ending != :ongoing }
     invariant (found.last()?.ending == :ongoing) == (at > 0 and is_over(readings[at - 1]))
     invariant time_over.is_all_in(found, readings[..at])
@@ -76,7 +76,7 @@ pub spec fn account_for(found: [Excursion], readings: [Reading]) -> Bool {
   opaque
 
   cover_all(found, readings)
-    and are_in_order(found)
+    and follow_one_another(found)
     and every excursion in found { happened(excursion, readings) }
 }
 
@@ -89,7 +89,7 @@ spec fn cover_all(found: [Excursion], readings: [Reading]) -> Bool {
   }
 }
 
-spec fn are_in_order(found: [Excursion]) -> Bool {
+spec fn follow_one_another(found: [Excursion]) -> Bool {
   every i in 1..found.size {
     found[i - 1].end <= found[i].start and found[i - 1].start < found[i].start
   }

@@ -8,7 +8,8 @@ import ./timestamp { Seconds }
 // A reading this low is under absolute zero in any unit, so it's a failure code and doesn't count.
 const warmest_code = -460 * ticks_per_degree
 
-// It runs from a reading, or the period's start, to the next reading, or the period's end.
+// It lasts from a reading, or the period's start, to the next reading, or the period's end. Failure
+// codes don't count as readings here, so a gap may have some in it.
 pub data Gap { start: Seconds, end: Seconds }
 
 // Returns the gaps that last more than `allowed` seconds, in order.
@@ -20,7 +21,7 @@ pub fn find(readings: [Reading], period: Period, allowed: Size) -> List<Gap> {
   var found = List<Gap>(), since = period.start
   for at, reading in readings {
     invariant period.start <= since <= period.end
-    invariant every earlier in readings[..at] { earlier.time <= since or not is_possible(earlier) }
+    invariant every earlier in readings[..at] { earlier.time <= since or is_failure_code(earlier) }
     invariant every start: Int {
       every end: Int {
         if is_silence(start, end, readings, period, allowed) and start < since {
@@ -66,15 +67,15 @@ spec fn is_silence(
   period.start <= start
     and end <= period.end
     and end - start > allowed
-    and every reading in readings { not (is_possible(reading) and start < reading.time < end) }
+    and every reading in readings { is_failure_code(reading) or not start < reading.time < end }
 }
 
-spec fn is_possible(reading: Reading) -> Bool {
-  packing.value_of(reading.packed) > -460 * ticks_per_degree
+spec fn is_failure_code(reading: Reading) -> Bool {
+  packing.value_of(reading.packed) <= -460 * ticks_per_degree
 }
 
 // Whether any of the gaps, which are in order, shares more than an instant with this stretch.
-pub fn overlap(gaps: [Gap], start: Seconds, end: Seconds) -> Bool {
+pub fn any_during(gaps: [Gap], start: Seconds, end: Seconds) -> Bool {
   next = gaps.get(gaps.partition_point(gap => gap.end <= start)) else return false
   max(next.start, start) < min(next.end, end)
 }

@@ -24,10 +24,12 @@ test "a segment with no reading in the period has one gap" {
   expect gaps_among([0, 200]) == [(100, 120)]
 }
 
-test "a stretch overlaps a gap only if they share more than an instant" {
+test "a gap is during a stretch only if they share more than an instant" {
   gaps = [Gap { start: 10, end: 20 }, Gap { start: 20, end: 30 }, Gap { start: 40, end: 50 }]
   (start, end) = each((0, 11), (12, 13), (20, 21), (29, 40), (30, 41), (35, 60))
-  expect overlap(gaps, start, end)
-  expect not overlap(gaps, 0, 10) and not overlap(gaps, 30, 40) and not overlap(gaps, 50, 60)
-  expect not overlap(gaps, 15, 15) and not overlap([], 0, 60)
+  expect any_during(gaps, start, end)
+  expect not any_during(gaps, 0, 10)
+    and not any_during(gaps, 30, 40)
+    and not any_during(gaps, 50, 60)
+  expect not any_during(gaps, 15, 15) and not any_during([], 0, 60)
 }

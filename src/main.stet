@@ -44,7 +44,7 @@ data SurveyOptions {
   to: Time?,               // stop just before this, and not at the latest reading
   join: JoinMinutes = 30,  // join excursions that are at most this far apart
   gap: GapMinutes = 5,     // list the stretches with no reading that are longer than this
-} where period.are_in_order(from?.seconds, to?.seconds), "--from has to be before --to"
+} where period.starts_before_end(from?.seconds, to?.seconds), "--from has to be before --to"
 
 SurveyOptions is cli.Cli {
   from as "--from TIME", to as "--to TIME", join as "--join MINUTES", gap as "--gap MINUTES"

@@ -10,7 +10,7 @@ pub data Period { start: Seconds, end: Seconds, includes_end: Bool }
 // Returns the period from `from` until just before `to`. Without those, it runs from the log's
 // earliest reading to its latest. Returns none if it's wholly before or after the log's readings.
 pub fn choose(log: HeatLog, from: Seconds?, to: Seconds?) -> Period? {
-  require are_in_order(from, to)
+  require starts_before_end(from, to)
   claim if result is some(period) {
     (from is none or from == period.start) and (to is none or to == period.end)
   }
@@ -30,7 +30,7 @@ pub fn choose(log: HeatLog, from: Seconds?, to: Seconds?) -> Period? {
   Period { start: from else earliest, end: to else latest, includes_end: to is none }
 }
 
-pub fn are_in_order(from: Seconds?, to: Seconds?) -> Bool {
+pub fn starts_before_end(from: Seconds?, to: Seconds?) -> Bool {
   if from is some(start) and to is some(end) { start < end } else { true }
 }
 

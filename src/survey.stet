@@ -112,7 +112,7 @@ fn excursion_line(line: Line, unread: [Gap]) -> Text {
   var out = wording.figures(outline, line.seconds_over)
   if line.count > 1 { out.add(" ({line.count.with_commas()} joined)") }
   if line.began_earlier { out.add(" (began earlier)") }
-  if gaps.overlap(unread, outline.start, outline.end) { out.add(" (has a gap)") }
+  if gaps.any_during(unread, outline.start, outline.end) { out.add(" (has a gap)") }
   if outline.may_be_rounding() { out.add(wording.rounding_mark) }
   out.add(if line.went_on_later { " (went on later)" } else { wording.ending_mark(outline.ending) })
   out.add("\n")
