@@ -47,8 +47,8 @@
 - An old row is compared with its limit, and with the log's reading, as it would be packed. So one
   that's over its limit only by rounding can refuse the run.
 - A row whose second has a reading in the log gets no warning, even if that reading has other values
-  or is a failure code. Warnings come before the summary.
-- The summary's "skipped" counts only rows of readings.
+  or is a failure code. Warnings come before the summary, and aren't printed if the save fails.
+- With `--skip-old`, the summary has "skipped" even for 0. It counts only rows of readings.
 
 ### Excursions
 - Every row is judged by its own limit. A change of limit ends an excursion, and starts a new one if
@@ -74,8 +74,8 @@
   if it ends at a last reading that's still over, though that reading doesn't count toward the peak.
 - Excursions are joined after they're cut, and never across one with another limit. A joined line has
   their highest peak and the last's ending, and that peak decides "within rounding".
-- Only the part of a gap that's in the period is measured against `--gap`. Every segment in the log is
-  checked, even one that was first read after the period.
+- A gap is cut to the period before it's measured against `--gap`. Every segment in the log is checked,
+  even one that was first read after the period.
 - A line is marked "has a gap" if it shares more than an instant with one of its segment's gaps, even
   in the cool time between excursions that were joined.
 - Marks come in this order: joined, began earlier, has a gap, within rounding, the ending. "Went on
